@@ -1,0 +1,123 @@
+// What the leads enter: the tasks, the risks that tasks share, the optional features, and the terms
+// of the quote.
+import json { Json }
+import unicode
+
+// Effort, in person-days.
+pub type Days = Decimal(2)
+pub type Zloty = Decimal(2)
+
+// These ranges are far beyond any real quote. They keep the arithmetic exact, and the wait short.
+pub type TaskDays = Days where 0 <= it <= 100_000
+pub type DayRate = Zloty where 0 <= it <= 1_000_000
+pub type Impact = Int where 0 <= it <= 10_000
+pub type TrialCount = Int where 1 <= it <= 1_000_000
+
+pub type Percent = Int where 0 <= it <= 100
+pub type Seed = Int where it >= 0
+
+// The worst trial isn't the worst that can happen, so no number of trials supports 100%.
+pub type Confidence = Int where 1 <= it <= 99
+
+pub type Name = Text where is_name(it), "must be one line of text, with no space at either end"
+
+fn is_name(text: Str) -> Bool {
+  not text.is_empty()
+    and unicode.trim(text) == text
+    and not text.char_list().any(char => char.is_unsafe_to_print())
+}
+
+pub data Estimate { low: TaskDays, likely: TaskDays, high: TaskDays }
+  where low <= likely <= high, "must have low <= likely <= high"
+
+pub data Task {
+  name: Name,
+  days: Estimate,
+  // A task with no feature is always part of the project.
+  feature: Name? = none,
+  risks: List<Name> = [],
+}
+
+// A risk strikes in `chance` percent of the trials, and then adds `impact` percent to the effort of
+// each task that's marked with it.
+pub data Risk { name: Name, chance: Percent, impact: Impact }
+
+pub data Feature { name: Name, is_on: Bool = true }
+
+pub data Terms {
+  project: Name = "New project",
+  day_rate: DayRate = 1500,
+  vat: Percent = 23,
+  confidence: Confidence = 80,
+  trials: TrialCount = 10_000,
+  seed: Seed = 1,
+}
+
+pub type Sheet {
+  pub readonly terms: Terms = Terms {},
+  pub readonly tasks: List<Task> = [],
+  pub readonly risks: List<Risk> = [],
+  pub readonly features: List<Feature> = [],
+}
+
+Sheet is Json { is_saved = true }
+
+pub type RowKind = task | risk | feature
+
+// Why a sheet is refused.
+pub type Problem = repeated(RowKind, Text) | unknown(RowKind, Text)
+
+pub fn Problem.message(self) -> Text {
+  match self {
+    :repeated(kind, name) => "there's already a {kind.name} called \"{name}\""
+    :unknown(kind, name) => "there's no {kind.name} called \"{name}\""
+  }
+}
+
+pub fn Sheet.empty() -> Sheet { Sheet {} }
+
+pub fn Sheet.of(terms: Terms, tasks: [Task], risks: [Risk], features: [Feature]) -> Sheet {
+  sheet = Sheet { terms, tasks, risks, features }
+  sheet.check()
+  sheet
+}
+
+pub fn Sheet.from_json(bytes: [u8]) -> Sheet {
+  sheet = json.decode_saved<Sheet>(bytes)
+  sheet.check()
+  sheet
+}
+
+pub fn Sheet.to_json(self) -> Text { json.pretty(json.encode(self)) + "\n" }
+
+fn Sheet.check(self) {
+  check_distinct(:task, @tasks.map(task => task.name))
+  check_distinct(:risk, @risks.map(risk => risk.name))
+  check_distinct(:feature, @features.map(feature => feature.name))
+
+  for task in @tasks {
+    if task.feature is some(name) and not @features.any(feature => feature.name == name) {
+      fail Problem.unknown(:feature, name)
+    }
+
+    for name in task.risks {
+      if not @risks.any(risk => risk.name == name) { fail Problem.unknown(:risk, name) }
+    }
+  }
+}
+
+// A row's random numbers come from its name, so two rows with one name would rise and fall
+// together.
+fn check_distinct(kind: RowKind, names: [Name]) {
+  var seen = Set<Text>()
+  for name in names {
+    if not seen.add(unicode.name_key(name)) { fail Problem.repeated(kind, name) }
+  }
+}
+
+// Returns whether the quote pays for this task.
+pub fn Sheet.includes(self, task: Task) -> Bool {
+  task.feature is none or @features.any(feature => feature.is_on and task.feature == feature.name)
+}
+
+pub fn Sheet.included_tasks(self) -> List<Task> { @tasks.filter(task => @includes(task)) }

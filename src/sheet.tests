@@ -1,0 +1,42 @@
+import ./samples { SheetPlan, portal, task }
+
+test "a sheet reads back as it was saved" (plan: SheetPlan) {
+  expect Sheet.from_json(plan.sheet().to_json()) == plan.sheet()
+}
+
+test "only the tasks of a feature that's off are left out" {
+  sheet = portal()
+  left_out = sheet.tasks.filter(row => not sheet.includes(row))
+  expect left_out.map(row => row.name) == ["Phone screens", "Store release"]
+  expect sheet.included_tasks().size == 8
+}
+
+test "names that differ only in case are the same name" {
+  tasks = [task("Łącze", 1, 2, 3), task("łĄCZE", 1, 2, 3)]
+  risk = Risk { name: "Late", chance: 1, impact: 1 }
+  feature = Feature { name: "App" }
+  expect Sheet.of(Terms {}, tasks, [], []) fails :repeated(:task, "łĄCZE")
+  expect Sheet.of(Terms {}, [], [risk, risk], []) fails :repeated(:risk, "Late")
+  expect Sheet.of(Terms {}, [], [], [feature, feature]) fails :repeated(:feature, "App")
+}
+
+fn with_task(fields: Str) -> Sheet { Sheet.from_json(`{"tasks":[{` + fields + `}]}`) }
+
+test "a task can't name a risk or a feature that the sheet lacks" {
+  start = `"name":"A","days":{"low":1,"likely":2,"high":3},`
+  expect with_task(start + `"risks":["Late"]`) fails Problem(:unknown(:risk, "Late"))
+  expect with_task(start + `"feature":"App"`) fails Problem(:unknown(:feature, "App"))
+}
+
+test "a file with a bad value or a misspelled field is refused" {
+  fields = each(
+    `"name":"A","days":{"low":3,"likely":2,"high":4}`,
+    `"name":"A","days":{"low":-1,"likely":2,"high":4}`,
+    `"name":"A","days":{"low":1,"likely":2,"high":100001}`,
+    `"name":"A","days":{"low":1.005,"likely":2,"high":3}`,
+    `"name":" ","days":{"low":1,"likely":2,"high":3}`,
+    `"name":"A\nB","days":{"low":1,"likely":2,"high":3}`,
+    `"name":"A","days":{"low":1,"likely":2,"high":3},"risk":["Late"]`,
+  )
+  expect with_task(fields) fails json.Error { .. }
+}
