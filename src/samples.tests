@@ -1,4 +1,5 @@
 // Sheets for the other modules' tests.
+import random
 import ./sheet { Estimate, Feature, Impact, Name, Percent, Risk, Sheet, Task, TaskDays, Terms }
 
 const portal_json: [u8] = embed "../examples/portal.json"
@@ -47,4 +48,15 @@ fn TaskPlan.task(self, name: Name) -> Task {
   }
 
   planned
+}
+
+// The same sheet with its tasks, risks, features and each task's marks in another order.
+pub fn shuffled(sheet: Sheet, seed: Int) -> Sheet {
+  var rng = random.new(seed)
+  var tasks = copy sheet.tasks, risks = copy sheet.risks, features = copy sheet.features
+  rng.shuffle(edit tasks)
+  rng.shuffle(edit risks)
+  rng.shuffle(edit features)
+  for edit row in tasks { rng.shuffle(edit row.risks) }
+  Sheet.of(sheet.terms, tasks, risks, features)
 }

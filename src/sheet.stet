@@ -121,3 +121,7 @@ pub fn Sheet.includes(self, task: Task) -> Bool {
 }
 
 pub fn Sheet.included_tasks(self) -> List<Task> { @tasks.filter(task => @includes(task)) }
+
+pub fn Sheet.tasks_of(self, feature: Feature) -> List<Task> {
+  @tasks.filter(task => task.feature == feature.name)
+}

@@ -52,6 +52,12 @@ pub fn plus(left: [Days], right: [Days]) -> List<Days> {
   List.filled_by(left.size, trial => left[trial] + right[trial])
 }
 
+pub fn minus(left: [Days], right: [Days]) -> List<Days> {
+  require left.size == right.size
+
+  List.filled_by(left.size, trial => left[trial] - right[trial])
+}
+
 // A task and a risk that have the same name use different bytes of its hash.
 table Roller | hash_offset: u8 {
   task       | 0

@@ -1,0 +1,81 @@
+import ./samples { SheetPlan, portal, shuffled, task }
+
+test "a certain project is priced at the day rate, plus VAT" {
+  quote = Quote.of(Sheet.of(Terms { day_rate: 1600 }, [task("A", 12.5, 12.5, 12.5)], [], []))
+  expect quote.price == Price { effort: 12.5, net: 20_000_00, vat: 4_600_00 }
+  expect quote.price.gross() == 24_600_00
+}
+
+test "an empty sheet costs nothing" {
+  expect Quote.of(Sheet.empty()).price == Price { effort: 0, net: 0, vat: 0 }
+}
+
+test "a part of a grosz rounds up in the price, and to the nearest in the VAT" {
+  expect net_price(0.01, 1000.01) == 10_01
+  expect vat_on(2, 23) == 0 and vat_on(50, 23) == 12
+}
+
+test "the figure for many tasks is far below the sum of their own percentiles" {
+  // Each task's own 90th percentile is 15.53, so those add up to 1553. The total is nearly normal,
+  // with a mean of 1000 and a deviation of 40.8, which puts its 90th percentile at 1052.3.
+  tasks = List.filled_by(100, at => task("task {at}", 0, 10, 20))
+  quote = Quote.of(Sheet.of(Terms { confidence: 90, trials: 4000 }, tasks, [], []))
+  expect 1049 <= quote.price.effort <= 1056
+}
+
+test "one risk that ten tasks share costs more than ten separate ones" {
+  risks = List.filled_by(10, at => Risk { name: "risk {at}", chance: 30, impact: 100 })
+  shared = List.filled_by(10, at => task("task {at}", 10, 10, 10, ["risk 0"]))
+  separate = List.filled_by(10, at => task("task {at}", 10, 10, 10, ["risk {at}"]))
+  expect Quote.of(Sheet.of(Terms {}, shared, risks, [])).price.effort == 200
+  expect Quote.of(Sheet.of(Terms {}, separate, risks, [])).price.effort == 140
+}
+
+test "the most expensive risk comes first" {
+  names = Quote.of(portal()).risks.map(cost => cost.risk.name)
+  expect names[0] == "Late client API"
+}
+
+test "row order changes no figure" (plan: SheetPlan, order: Int) {
+  first = Quote.of(plan.sheet())
+  second = Quote.of(shuffled(plan.sheet(), order))
+  expect Quote { ..first, features: [] } == Quote { ..second, features: [] }
+  expect first.features.all(cost => second.features.has(cost))
+}
+
+fn net_with(sheet: Sheet, risks: [Risk], features: [Feature]) -> Grosze {
+  Quote.of(Sheet.of(sheet.terms, sheet.tasks, risks, features)).price.net
+}
+
+test "a feature adds exactly what switching it on adds" (plan: SheetPlan) {
+  sheet = plan.sheet()
+  for at, cost in Quote.of(sheet).features {
+    var on = copy sheet.features, off = copy sheet.features
+    on[at].is_on = true
+    off[at].is_on = false
+    expect cost.feature == sheet.features[at] and cost.adds >= 0
+    expect cost.adds == net_with(sheet, sheet.risks, on) - net_with(sheet, sheet.risks, off)
+  }
+}
+
+test "a risk adds exactly what ruling it out saves" (plan: SheetPlan) {
+  sheet = plan.sheet()
+  quote = Quote.of(sheet)
+  expect quote.risks.size == 3 and quote.risks.map(cost => -cost.adds).is_sorted()
+  for cost in quote.risks {
+    risks =
+      sheet.risks.map(risk => if risk == cost.risk { Risk { ..risk, chance: 0 } } else { risk })
+    expect cost.adds == quote.price.net - net_with(sheet, risks, sheet.features) and cost.adds >= 0
+  }
+
+  harmless = sheet.risks.map(risk => Risk { ..risk, chance: 0 })
+  expect quote.risk_reserve == quote.price.net - net_with(sheet, harmless, sheet.features)
+}
+
+test "a price beyond 64 bits is still exact" {
+  risks = List.filled_by(100, at => Risk { name: "risk {at}", chance: 100, impact: 10_000 })
+  names = risks.map(risk => risk.name)
+  tasks = List.filled_by(100, at => task("task {at}", 100_000, 100_000, 100_000, names))
+  quote = Quote.of(Sheet.of(Terms { day_rate: 1_000_000, trials: 1 }, tasks, risks, []))
+  expect quote.price.net == i128(100 * 100_000 * 10_001) * 1_000_000_00
+}
