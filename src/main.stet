@@ -37,28 +37,24 @@ fn run_on_screen(edit app: App) -> ui.Ending {
   ending
 }
 
-fn print_quote(path: Path) {
-  io.write_stdout(export.document(Sheet.from_json(io.read(path))))
-}
-
 fn main() -> u8 {
   options = cli.read<Options>("estimate") catch e { return cli.report(e) }
-  if options.print {
-    print_quote(options.sheet.path()) catch e {
-      return match e {
-        io.Error(error) => io.report(1, "estimate: {error}")
-        json.Error(error) => io.report(1, "estimate: that isn't a valid sheet: {error}")
-        sheet.Problem(problem) => io.report(
-          1,
-          "estimate: that isn't a valid sheet: {system.unquoted_line(problem.message())}",
-        )
-      }
+  loaded = Sheet.from_json(io.read(options.sheet.path())) catch e {
+    reason: LogLine = match e {
+      io.Error(error) => "{error}"
+      json.Error(error) => "{error}"
+      sheet.Problem(problem) => "{system.unquoted_line(problem.message())}"
     }
 
+    return io.report(1, "estimate: can't read the sheet: {reason}")
+  }
+
+  if options.print {
+    io.write_stdout(export.document(loaded))
     return 0
   }
 
-  var app = App.new()
+  var app = App.new(loaded)
   ending = run_on_screen(edit app) catch e {
     return io.report(1, "estimate: can't use the terminal: {e}")
   }

@@ -3,8 +3,14 @@ import sockets { FakeSignals }
 import system { FakeDisk, FakeEnv, FakeLog, FakeStdin, FakeStdout }
 import unix { FakeTerminal }
 
+fn disk_with_sheet() -> FakeDisk {
+  var disk = FakeDisk.new()
+  disk.files["sheet.json"] = copy `{"terms":{"trials":20}}`.bytes
+  disk
+}
+
 with Env = FakeEnv { vars: Map(), arguments: ["sheet.json"] },
-  Fs, Disk = FakeDisk.new(),
+  Fs, Disk = disk_with_sheet(),
   Log = FakeLog.new(),
   Signals = FakeSignals.new(),
   Stdin = FakeStdin { input: [], stays_open: true },
@@ -14,10 +20,9 @@ with Env = FakeEnv { vars: Map(), arguments: ["sheet.json"] },
 test "q quits, and the terminal is put back" {
   // If the q were lost, the program would rightly keep running.
   run_as_written()
-  Stdin.after(1s, "+")
   Stdin.after(2s, "q")
   expect main() == 0 and Terminal.mode is :normal
-  expect Stdout.out.contains("Count")
+  expect Stdout.out.contains("Net price")
 }
 
 test "Ctrl-C isn't a success" {

@@ -125,3 +125,7 @@ pub fn Sheet.included_tasks(self) -> List<Task> { @tasks.filter(task => @include
 pub fn Sheet.tasks_of(self, feature: Feature) -> List<Task> {
   @tasks.filter(task => task.feature == feature.name)
 }
+
+pub fn Sheet.risk_position(self, name: Name) -> Size {
+  @risks.find_where(risk => risk.name == name) else panic("the sheet has that risk")
+}
