@@ -1,5 +1,8 @@
 // The state of the interface, and what the user can do to it. It knows nothing about the screen.
-import ./sheet { Sheet }
+import ./changes { Change, FeatureHasTasks }
+import ./numbers { money }
+import ./quote { Grosze }
+import ./sheet { Confidence, Feature, Problem, RowKind, Sheet, Terms }
 import ./workbook { Workbook }
 
 pub data App {
@@ -8,6 +11,8 @@ pub data App {
   task: Size = 0,
   risk: Size = 0,
   feature: Size = 0,
+  // What the last key did, or why it did nothing.
+  notice: Text = "",
 }
 
 pub fn App.new(sheet: Sheet) -> App {
@@ -24,4 +29,106 @@ pub fn App.selected_risk_rank(self) -> Size {
 
 pub fn App.select_ranked_risk(edit self, rank: Size) {
   if @book.quote.risks.get(rank) is some(cost) { @risk = @book.sheet.risk_position(cost.risk.name) }
+}
+
+pub fn App.selected(self, kind: RowKind) -> Size? {
+  (at, count) = match kind {
+    :task => (@task, @book.sheet.tasks.size)
+    :risk => (@risk, @book.sheet.risks.size)
+    :feature => (@feature, @book.sheet.features.size)
+  }
+
+  if count == 0 { none } else { at }
+}
+
+pub fn App.switch_feature(edit self) {
+  at = @selected(:feature) else return
+  feature = @book.sheet.features[at]
+  @apply_or_explain(:put_feature(at, Feature { ..feature, is_on: not feature.is_on }))
+}
+
+// Marks the selected task with the risk at this position, or takes that mark off.
+pub fn App.switch_mark(edit self, risk_at: Size) {
+  at = @selected(:task) else return
+  risk = @book.sheet.risks.get(risk_at) else {
+    @notice = "There's no risk {risk_at + 1}."
+    return
+  }
+
+  var task = copy @book.sheet.tasks[at]
+  if task.risks.has(risk.name) {
+    task.risks.retain(name => name != risk.name)
+  } else {
+    task.risks.push(risk.name)
+  }
+
+  @apply_or_explain(:put_task(at, task))
+}
+
+pub fn App.move_task(edit self, step: Int) {
+  to = @task + step
+  if not 0 <= to < @book.sheet.tasks.size { return }
+  @apply_or_explain(:swap_tasks(@task, to))
+  @task = to
+}
+
+pub fn App.step_confidence(edit self, step: Int) {
+  terms = @book.sheet.terms
+  confidence = Confidence.of(terms.confidence + step) else {
+    @notice = "Confidence runs from 1% to 99%."
+    return
+  }
+
+  @apply_or_explain(:set_terms(Terms { ..terms, confidence }))
+}
+
+pub fn App.delete(edit self, kind: RowKind) {
+  at = @selected(kind) else return
+  if @apply_or_explain(:remove(kind, at)) {
+    @notice = "Deleted the {kind.name} (u undoes). {@notice}"
+  }
+}
+
+pub fn App.undo(edit self) {
+  former_price = @book.quote.price.net
+  @notice = if @book.undo() {
+    "Undone. {@price_movement(former_price)}"
+  } else {
+    "Nothing to undo."
+  }
+
+  @keep_selections_in_lists()
+}
+
+// Returns whether the change was made.
+fn App.apply_or_explain(edit self, change: Change) -> ignorable Bool {
+  former_price = @book.quote.price.net
+  @book.apply(change) catch e {
+    @notice = match e {
+      Problem(problem) => "Not changed: {problem.message()}."
+      FeatureHasTasks(feature) => "\"{feature.name}\" still has tasks. Move or delete them first."
+    }
+
+    return false
+  }
+
+  @notice = @price_movement(former_price)
+  @keep_selections_in_lists()
+  true
+}
+
+fn App.price_movement(self, former_price: Grosze) -> Text {
+  rise = @book.quote.price.net - former_price
+  if rise == 0 { return "The price is the same." }
+  "The net price {if rise > 0 { "rose" } else { "fell" }} by {money(rise.abs())}."
+}
+
+fn App.keep_selections_in_lists(edit self) {
+  @task = nearest_row(@task, @book.sheet.tasks.size)
+  @risk = nearest_row(@risk, @book.sheet.risks.size)
+  @feature = nearest_row(@feature, @book.sheet.features.size)
+}
+
+fn nearest_row(at: Size, count: Size) -> Size {
+  if count == 0 { 0 } else { min(at, count - 1) }
 }

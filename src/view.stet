@@ -4,23 +4,71 @@ import extra/tui { Style }
 import ./app { App }
 import ./chart
 import ./numbers { count, money, total_days }
+import ./sheet { RowKind }
 import ./tables
 import ./workbook { Workbook }
 
 pub fn show(edit app: App) {
+  ui.intercept_keys(_ => {
+    app.notice.clear()
+    false
+  })
+
   ui.panel("{app.book.sheet.terms.project}: tasks in person-days", height: :weighted(9), () => {
     tables.tasks(edit app)
+    row_keys(edit app, :task)
+    task_keys(edit app)
   })
 
   ui.row(height: :weighted(6), () => {
-    ui.panel("Shared risks", width: :weighted(3), () => tables.risks(edit app))
-    ui.panel("Optional features", width: :weighted(2), () => tables.features(edit app))
+    ui.panel("Shared risks", width: :weighted(3), () => {
+      tables.risks(edit app)
+      row_keys(edit app, :risk)
+    })
+
+    ui.panel("Optional features", width: :weighted(2), () => {
+      tables.features(edit app)
+      row_keys(edit app, :feature)
+      if ui.is_pressed(:char(' ')) { app.switch_feature() }
+    })
   })
 
   quote_panel(app.book)
+  status_line(app)
+  sheet_keys(edit app)
+}
 
-  if ui.is_pressed(:char('q'), help: "quit") { ui.quit() }
-  ui.key_help()
+fn row_keys(edit app: App, kind: RowKind) {
+  if ui.is_pressed(:char('d')) { app.delete(kind) }
+}
+
+fn task_keys(edit app: App) {
+  for at, digit in "123456789".bytes {
+    if ui.is_pressed(:char(Char(digit))) { app.switch_mark(at) }
+  }
+
+  if ui.is_pressed(:char('[')) { app.move_task(-1) }
+  if ui.is_pressed(:char(']')) { app.move_task(1) }
+}
+
+fn sheet_keys(edit app: App) {
+  if ui.is_pressed(:char('+')) or ui.is_pressed(:char('=')) { app.step_confidence(1) }
+  if ui.is_pressed(:char('-')) { app.step_confidence(-1) }
+  if ui.is_pressed(:char('u')) { app.undo() }
+  if ui.is_pressed(:char('q')) { ui.quit() }
+}
+
+fn status_line(app: App) {
+  if not app.notice.is_empty() { return ui.text(app.notice, style: Style { bold: true }) }
+  own_key = if ui.has_focus("task") {
+    "1-9 mark risk  "
+  } else if ui.has_focus("feature") {
+    "Space on/off  "
+  } else {
+    ""
+  }
+
+  ui.label("q quit  Tab table  {own_key}+/- confidence", style: ui.theme().muted)
 }
 
 fn quote_panel(book: Workbook) {

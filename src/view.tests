@@ -28,3 +28,47 @@ test "a screen of any size can be drawn" (columns: u8, rows: u8, is_empty: Bool)
   var driver = Driver.new(if is_empty { Sheet.empty() } else { quick_portal() }, (columns, rows))
   driver.press("")
 }
+
+test "Space switches a feature, and the price moves by what it was said to add" {
+  var driver = Driver.new(portal())
+  screen = driver.press("\t\t{down}{down} ")
+  expect has_row(screen, ["[x] Mobile app", "39 632,00"])
+  expect has_row(screen, ["Net price", "232 928,00 zł"])
+  expect screen.contains("The net price rose by 39 632,00 zł.")
+  expect driver.press(" ").contains("fell by 39 632,00 zł") and driver.app.book.sheet == portal()
+  expect not driver.press("\t").contains("fell by")
+}
+
+test "a digit marks the selected task with that risk, or unmarks it" {
+  var driver = Driver.new(quick_portal())
+  driver.press("21")
+  expect driver.app.book.sheet.tasks[0].risks == ["Late client API"]
+  expect driver.press("4").contains("There's no risk 4.")
+}
+
+test "+ and - choose the confidence, from 1% to 99%" {
+  var driver = Driver.new(quick_portal())
+  expect driver.press("++-").contains("Net price at 81%")
+  expect driver.press("+".repeat(19)).contains("from 1% to 99%")
+  expect driver.app.book.sheet.terms.confidence == 99
+}
+
+test "moving a task takes the selection along, and leaves the price alone" {
+  var driver = Driver.new(quick_portal())
+  expect driver.press("[]]").contains("The price is the same.")
+  expect driver.app.task == 2 and driver.app.book.sheet.tasks[2].name == "Analysis and design"
+}
+
+test "d deletes the selected row of the table that has the focus, and u brings it back" {
+  var driver = Driver.new(portal())
+  driver.press("\td")
+  expect driver.app.book.sheet.risks.map(risk => risk.name) == ["Slow sign-off", "Dirty data"]
+  expect driver.press("\td").contains("still has tasks")
+  expect driver.press("uu").contains("Nothing to undo.") and driver.app.book.sheet == portal()
+}
+
+test "every row can be deleted, from the last one up" {
+  var driver = Driver.new(quick_portal())
+  screen = driver.press("{down.repeat(9)}{"d".repeat(11)}1[]\tdddd\tdddd ")
+  expect has_row(screen, ["Net price", " 0,00 zł"]) and driver.app.book.sheet.features.is_empty()
+}
