@@ -13,6 +13,7 @@ pub data App {
   feature: Size = 0,
   // What the last key did, or why it did nothing.
   notice: Text = "",
+  save_problem: Text? = none,
 }
 
 pub fn App.new(sheet: Sheet) -> App {

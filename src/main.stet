@@ -10,10 +10,11 @@ import terminal
 import extra/term_ui as ui
 import ./app { App }
 import ./export
-import ./sheet { Sheet }
+import ./sheet
+import ./sheet_file { SheetFile }
 import ./view
 
-// Turns the estimates in SHEET into a fixed price.
+// Turns the estimates in SHEET into a fixed price. Changes are saved there as they're made.
 data Options {
   sheet: cli.File,
   print: Bool,  // print the quote, and don't open the screen
@@ -23,45 +24,86 @@ Options is cli.Cli { sheet as "SHEET" }
 
 // How long the program has to finish after a signal such as SIGTERM.
 const time_to_stop = 5s
+const save_interval = 250ms
 
-// Takes over the terminal, runs the view until it ends, and then puts the terminal back.
-fn run_on_screen(edit app: App) -> ui.Ending {
-  (ending, received) = terminal.full_screen(time_to_stop, screen => with ScreenIo = screen.io() {
-    ui.run(edit app, (edit draft, edit provider) => with ui.View = edit provider {
-      view.show(edit draft)
-    })
-  })
+type Failure { message: LogLine }
+type State { app: App, file: SheetFile }
 
-  // If a signal stopped the program, it exits by that signal once main has returned.
-  if received is some(signal) { Signals.exit_with_signal(signal) }
-  ending
-}
-
-fn main() -> u8 {
-  options = cli.read<Options>("estimate") catch e { return cli.report(e) }
-  loaded = Sheet.from_json(io.read(options.sheet.path())) catch e {
+fn open(path: Path) -> SheetFile {
+  SheetFile.open(path) catch e {
     reason: LogLine = match e {
       io.Error(error) => "{error}"
       json.Error(error) => "{error}"
       sheet.Problem(problem) => "{system.unquoted_line(problem.message())}"
     }
 
-    return io.report(1, "estimate: can't read the sheet: {reason}")
+    fail Failure { message: "can't read the sheet: {reason}" }
+  }
+}
+
+// A save that fails is tried again for as long as there's something to save.
+fn autosave(path: Path, edit state: State) {
+  if state.file.holds(state.app.book.sheet) {
+    state.app.save_problem = none
+  } else if ui.every("save", save_interval) {
+    state.file.save(path, state.app.book.sheet) catch e { state.app.save_problem = "{e}" }
+  }
+}
+
+fn run_on_screen(path: Path, file: SheetFile) -> ui.Ending {
+  var state = State { app: App.new(file.saved), file }
+  var ending = ui.Ending.interrupted, terminal_failure: Failure? = none
+  {
+    (ended, received) = terminal.full_screen(time_to_stop, screen => with ScreenIo = screen.io() {
+      ui.run(edit state, (edit draft, edit provider) => with ui.View = edit provider {
+        view.show(edit draft.app)
+        autosave(path, edit draft)
+      })
+    })
+
+    ending = ended
+
+    // If a signal stopped the program, it exits by that signal once main has returned.
+    if received is some(signal) { Signals.exit_with_signal(signal) }
+  } catch e {
+    terminal_failure = Failure { message: "can't use the terminal: {e}" }
   }
 
+  // The last changes are saved however the screen ended.
+  state.file.save(path, state.app.book.sheet) catch e {
+    Console.print(state.app.book.sheet.to_json())
+    fail Failure { message: "can't save the sheet, so it's printed above: {e}" }
+  }
+
+  if terminal_failure is some(failure) { fail failure }
+  ending
+}
+
+fn print_quote(file: SheetFile) {
+  if not file.exists() {
+    fail Failure { message: "can't read the sheet: there's no such file" }
+  }
+
+  io.write_stdout(export.document(file.saved)) catch e {
+    fail Failure { message: "can't print the quote: {e}" }
+  }
+}
+
+fn run(options: Options) -> u8 {
+  path = options.sheet.path()
+  file = open(path)
   if options.print {
-    io.write_stdout(export.document(loaded))
+    print_quote(file)
     return 0
   }
 
-  var app = App.new(loaded)
-  ending = run_on_screen(edit app) catch e {
-    return io.report(1, "estimate: can't use the terminal: {e}")
-  }
-
-  // Save the user's work however it ended, but act on what they chose only after a quit.
-  match ending {
+  match run_on_screen(path, file) {
     :quit => 0
     :interrupted => 130  // as a shell reports Ctrl-C
   }
+}
+
+fn main() -> u8 {
+  options = cli.read<Options>("estimate") catch e { return cli.report(e) }
+  run(options) catch failure { io.report(1, "estimate: {failure.message}") }
 }

@@ -1,6 +1,7 @@
 // These tests run the real main on a fake terminal. Time is simulated, so waiting takes no time.
 import sockets { FakeSignals }
 import system { FakeDisk, FakeEnv, FakeLog, FakeStdin, FakeStdout }
+import tasks
 import unix { FakeTerminal }
 
 fn disk_with_sheet() -> FakeDisk {
@@ -10,7 +11,7 @@ fn disk_with_sheet() -> FakeDisk {
 }
 
 with Env = FakeEnv { vars: Map(), arguments: ["sheet.json"] },
-  Fs, Disk = disk_with_sheet(),
+  Fs, Disk, FileInfo, FileControl = disk_with_sheet(),
   Log = FakeLog.new(),
   Signals = FakeSignals.new(),
   Stdin = FakeStdin { input: [], stays_open: true },
@@ -41,4 +42,65 @@ test "the terminal is put back after SIGTERM" {
 test "it says so if there's no terminal" {
   Terminal.attached = false
   expect main() == 1 and Log.lines.any(line => line.contains("can't use the terminal"))
+}
+
+fn saved_confidence() -> Int { open("sheet.json").saved.terms.confidence }
+
+test "a change is saved even if the program ends at once" {
+  run_as_written()
+  Stdin.after(1s, each("+q", "+\x03", "+"))
+  Signals.after(1010ms, :term)
+  _ = main()
+  expect saved_confidence() == 81
+}
+
+// Runs the program, does something else after two seconds, and quits after five.
+fn main_beside(meanwhile: concurrent fn()) -> u8 {
+  run_as_written()
+  Stdin.after(5s, "q")
+  (code, _) = tasks.all(
+    () => main(),
+    () => {
+      _ = tasks.sleep(2s)
+      meanwhile()
+    },
+  )
+  code
+}
+
+test "a new sheet is saved while the program runs" {
+  _ = Fs.files.swap_remove("sheet.json")
+  Stdin.after(1s, "+")
+  expect main_beside(() => { expect Fs.files["sheet.json"].contains(`"confidence": 81`) }) == 0
+}
+
+test "what another lead saved meanwhile is kept, and this lead's sheet is printed" {
+  Stdin.after(3s, "+")
+  theirs = `{"terms":{"confidence":50}}`
+  expect main_beside(() => Fs.files["sheet.json"] = copy theirs.bytes) == 1
+  expect saved_confidence() == 50
+  expect Stdout.out.contains("NOT SAVED") and Stdout.out.contains(`"confidence": 81`)
+}
+
+test "a full disk is reported, and the sheet is saved once there's room" {
+  Fs.free_bytes = 0
+  Stdin.after(1s, "+")
+  expect main_beside(() => Fs.free_bytes = 1_000_000) == 0
+  expect Stdout.out.contains("NOT SAVED") and saved_confidence() == 81
+}
+
+test "a file that isn't a sheet is left alone" {
+  contents = each("shopping list", "", `{"name":"package"}`)
+  Fs.files["sheet.json"] = copy contents.bytes
+  Stdin.after(1s, "+q")
+  expect main() == 1 and Fs.files["sheet.json"] == contents
+}
+
+test "--print needs no terminal, but does need the sheet" {
+  run_as_written()
+  Terminal.attached = false
+  Env.arguments = ["sheet.json", "--print"]
+  expect main() == 0 and Stdout.out.contains("ASSUMPTIONS")
+  Env.arguments = ["missing.json", "--print"]
+  expect main() == 1
 }

@@ -1,0 +1,39 @@
+// Loads and saves a sheet. Leads share these files, so a save never replaces somebody else's.
+import file_changes { Snapshot }
+import ./sheet { Sheet }
+
+pub type SheetFile {
+  // The sheet that was last loaded or saved, and the bytes that the file then held.
+  pub readonly saved: Sheet,
+  snapshot: Snapshot,
+  // A save that failed may still have reached the file.
+  in_doubt: Sheet? = none,
+}
+
+// A missing file is an empty sheet. It's created at the first change.
+pub fn SheetFile.open(path: Path) -> SheetFile {
+  snapshot = file_changes.snapshot(path)
+  saved = if snapshot.bytes is some(bytes) { Sheet.from_json(bytes) } else { Sheet.empty() }
+  SheetFile { saved, snapshot }
+}
+
+pub fn SheetFile.exists(self) -> Bool { @snapshot.bytes is not none }
+
+pub fn SheetFile.holds(self, sheet: Sheet) -> Bool { @in_doubt is none and @saved == sheet }
+
+// Fails with `changed` if the file isn't as this program left it.
+pub fn SheetFile.save(edit self, path: Path, sheet: Sheet) {
+  if @in_doubt is some(attempted) {
+    if file_changes.snapshot(path).bytes == attempted.to_json().into_bytes() { @record(attempted) }
+    @in_doubt = none
+  }
+
+  if @holds(sheet) { return }
+  @in_doubt = sheet
+  @snapshot.replace_if_unchanged(path, sheet.to_json())
+  @record(sheet)
+}
+
+fn SheetFile.record(edit self, sheet: Sheet) {
+  self = SheetFile { saved: sheet, snapshot: Snapshot { bytes: sheet.to_json().into_bytes() } }
+}
