@@ -1,9 +1,12 @@
 // The state of the interface, and what the user can do to it. It knows nothing about the screen.
 import ./changes { Change, FeatureHasTasks }
+import ./forms { Field, Form }
 import ./numbers { money }
 import ./quote { Grosze }
 import ./sheet { Confidence, Feature, Problem, RowKind, Sheet, Terms }
 import ./workbook { Workbook }
+
+pub type Dialog = form(Form) | help
 
 pub data App {
   book: Workbook,
@@ -11,6 +14,7 @@ pub data App {
   task: Size = 0,
   risk: Size = 0,
   feature: Size = 0,
+  dialog: Dialog? = none,
   // What the last key did, or why it did nothing.
   notice: Text = "",
   save_problem: Text? = none,
@@ -101,6 +105,23 @@ pub fn App.undo(edit self) {
   @keep_selections_in_lists()
 }
 
+pub fn App.edit_selected(edit self, kind: RowKind) {
+  if @selected(kind) is some(at) { @dialog = :form(Form.for_row(@book.sheet, kind, at)) }
+}
+
+// A form that's refused stays open, and this returns the field to correct.
+pub fn App.submit_form(edit self) -> Field? {
+  some(:form(form)) = @dialog.take() else panic("a form is open")
+  change = form.change(@book.sheet) catch field {
+    @dialog = :form(Form { ..form, complaint: "{field.title}: enter {field.expected}." })
+    return field
+  }
+
+  if @apply_or_explain(change) { return none }
+  @dialog = :form(Form { ..form, complaint: replace(edit @notice, "") })
+  :row_name
+}
+
 // Returns whether the change was made.
 fn App.apply_or_explain(edit self, change: Change) -> ignorable Bool {
   former_price = @book.quote.price.net
@@ -114,7 +135,13 @@ fn App.apply_or_explain(edit self, change: Change) -> ignorable Bool {
   }
 
   @notice = @price_movement(former_price)
-  @keep_selections_in_lists()
+  match change {
+    :put_task(none, _) => @task = @book.sheet.tasks.size - 1
+    :put_risk(none, _) => @risk = @book.sheet.risks.size - 1
+    :put_feature(none, _) => @feature = @book.sheet.features.size - 1
+    else => @keep_selections_in_lists()
+  }
+
   true
 }
 

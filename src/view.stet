@@ -3,6 +3,8 @@ import extra/term_ui as ui
 import extra/tui { Style }
 import ./app { App }
 import ./chart
+import ./dialogs
+import ./forms { Form }
 import ./numbers { count, money, total_days }
 import ./sheet { RowKind }
 import ./tables
@@ -36,9 +38,16 @@ pub fn show(edit app: App) {
   quote_panel(app.book)
   status_line(app)
   sheet_keys(edit app)
+  dialogs.show(edit app)
 }
 
 fn row_keys(edit app: App, kind: RowKind) {
+  if app.selected(kind) is none and ui.has_focus(kind.name) {
+    ui.label("Press a to add a {kind.name}.", style: ui.theme().muted)
+  }
+
+  if ui.is_pressed(:char('a')) { app.dialog = :form(Form.for_new_row(kind)) }
+  if ui.is_pressed(:enter) { app.edit_selected(kind) }
   if ui.is_pressed(:char('d')) { app.delete(kind) }
 }
 
@@ -54,6 +63,8 @@ fn task_keys(edit app: App) {
 fn sheet_keys(edit app: App) {
   if ui.is_pressed(:char('+')) or ui.is_pressed(:char('=')) { app.step_confidence(1) }
   if ui.is_pressed(:char('-')) { app.step_confidence(-1) }
+  if ui.is_pressed(:char('t')) { app.dialog = :form(Form.for_terms(app.book.sheet.terms)) }
+  if ui.is_pressed(:char('?')) { app.dialog = :help }
   if ui.is_pressed(:char('u')) { app.undo() }
   if ui.is_pressed(:char('q')) { ui.quit() }
 }
@@ -65,14 +76,17 @@ fn status_line(app: App) {
 
   if not app.notice.is_empty() { return ui.text(app.notice, style: Style { bold: true }) }
   own_key = if ui.has_focus("task") {
-    "1-9 mark risk  "
+    "1-9 risks  "
   } else if ui.has_focus("feature") {
     "Space on/off  "
   } else {
     ""
   }
 
-  ui.label("q quit  Tab table  {own_key}+/- confidence", style: ui.theme().muted)
+  ui.label(
+    "? keys  Tab table  a add  Enter edit  {own_key}t terms  q quit",
+    style: ui.theme().muted,
+  )
 }
 
 fn quote_panel(book: Workbook) {

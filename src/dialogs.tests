@@ -1,0 +1,72 @@
+import ./driver { Driver, down, quick_portal }
+import ./quote { Quote }
+import ./samples { task }
+import ./sheet { Risk, Task }
+
+const clear = "\x15"
+const escape = "\x1b"
+
+test "a sheet is entered from nothing" {
+  var driver = Driver.new(Sheet.empty())
+  expect driver.press("").contains("Press a to add a task.")
+  driver.press("\taLate\t30\t50\r")
+  driver.press("\taApp\r")
+  screen = driver.press("\taŁącze q\t2,5\t2,5\t2,5\t \t \r")
+
+  sheet = driver.app.book.sheet
+  expect sheet.risks == [Risk { name: "Late", chance: 30, impact: 50 }]
+  expect sheet.tasks == [Task { ..task("Łącze q", 2.5, 2.5, 2.5, ["Late"]), feature: "App" }]
+  expect screen.contains("3,75 days") and screen.contains("5 625,00 zł")
+  expect driver.press("t\t{clear}2 000\r").contains("7 500,00 zł")
+}
+
+test "a refused form stays open, on the field to correct" {
+  var driver = Driver.new(quick_portal())
+  expect driver.press("aorder history\t5\t4\t9\r").contains("Likely: enter days, from Low")
+  expect driver.press("{clear}6\r").contains("there's already a task called")
+  expect driver.app.book.sheet == quick_portal()
+
+  driver.press(" 2\r")
+  expect driver.app.book.sheet.tasks[driver.app.task] == task("order history 2", 5, 6, 9)
+}
+
+test "Enter edits the selected row, and Esc leaves it as it was" {
+  var driver = Driver.new(quick_portal())
+  driver.press("{down}\r\t\t\t0{escape}")
+  expect driver.app.dialog is none and driver.app.book.sheet == quick_portal()
+  driver.press("\r\t\t\t0\r")
+  expect driver.app.book.sheet.tasks[1] == task("Accounts and sign-in", 4, 6, 100)
+}
+
+test "the selection follows a risk that drops in the ranking" {
+  var driver = Driver.new(quick_portal())
+  selected = driver.app.risk
+  driver.press("\t\r\t{clear}0\r")
+  expect driver.app.risk == selected and driver.app.selected_risk_rank() > 0
+  expect driver.app.book.sheet.risks[selected].chance == 0
+}
+
+test "? lists the keys" {
+  var driver = Driver.new(quick_portal())
+  expect driver.press("?").contains("undo") and not driver.press(escape).contains("undo")
+}
+
+const whole_forms: [Str; 3] = ["aA\t1\t2\t3\r", "aA\t50\t50\r", "aA\r"]
+
+test "after any keys, the quote is the sheet's, and undo leads back to the start" (
+  choices: [u8; 30],
+) {
+  var driver = Driver.new(quick_portal())
+  driver.press("")
+  for choice in choices {
+    events = driver.session.active_events()
+    at = choice % (events.size + whole_forms.size)
+    if at < events.size { driver.session.send_event(events[at]) }
+    driver.press(whole_forms.get(at - events.size) else "")
+  }
+
+  edit book = driver.app.book
+  expect book.quote.value == Quote.of(Sheet.from_json(book.sheet.to_json()))
+  while book.undo() {}
+  expect book.sheet == quick_portal()
+}
