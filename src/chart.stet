@@ -12,6 +12,10 @@ const overrun = Style { color: :red }
 // The last row is the axis, which has the least and the greatest total, and marks the quoted one.
 pub fn draw(edit frame: Frame, spread: Spread, confidence: Confidence) {
   if frame.columns == 0 or frame.rows == 0 { return }
+  if spread.least() == spread.greatest() {
+    return frame.put(0, 0, "Every trial takes {total_days(spread.least())} days.", Style {})
+  }
+
   bins = spread.histogram(frame.columns)
   tallest = bins.map(bin => bin.count).max() else panic("a histogram has a bin")
   effort = spread.effort_at(confidence)

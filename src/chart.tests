@@ -22,3 +22,7 @@ test "a mark at an end takes the place of that end's label" {
 test "one bad trial in a thousand still shows" {
   expect drawn(List.filled(999, Days(1)) + [Days(1.03)], 80, (4, 2))[0] == "█  ▁"
 }
+
+test "a total that never varies is stated, and not drawn" {
+  expect drawn([5, 5], 80, (40, 1)) == ["Every trial takes 5,00 days."]
+}
