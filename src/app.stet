@@ -6,7 +6,8 @@ import ./quote { Grosze }
 import ./sheet { Confidence, Feature, Problem, RowKind, Sheet, Terms }
 import ./workbook { Workbook }
 
-pub type Dialog = form(Form) | help
+pub type Dialog = form(Form) | help | replace_quote(file: Text)
+pub type ExportRequest = keeping_old | replacing_old
 
 pub data App {
   book: Workbook,
@@ -15,6 +16,7 @@ pub data App {
   risk: Size = 0,
   feature: Size = 0,
   dialog: Dialog? = none,
+  export_request: ExportRequest? = none,
   // What the last key did, or why it did nothing.
   notice: Text = "",
   save_problem: Text? = none,

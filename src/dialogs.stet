@@ -15,6 +15,11 @@ pub fn show(edit app: App) {
       :canceled => app.dialog = none
       :accepted => if app.submit_form() is some(field) { ui.focus(field.name) }
     }
+    :replace_quote(file) => match replace_dialog(file) {
+      :pending => {}
+      :canceled => app.dialog = none
+      :accepted => (app.dialog, app.export_request) = (none, :replacing_old)
+    }
     :help => if help_dialog() is not :pending { app.dialog = none }
   }
 }
@@ -93,6 +98,18 @@ fn risk_boxes(edit marks: List<Name>, sheet: Sheet) {
   })
 }
 
+fn replace_dialog(file: Str) -> Answer {
+  var answer = Answer.pending
+  ui.dialog("replace", "Replace the file?", width: width, gap: 1, () => {
+    ui.text("{file} already exists, and differs from this quote.")
+    if ui.is_pressed(:char('y'), help: "replace it") { answer = :accepted }
+    if ui.is_pressed(:char('n'), help: "keep it") or ui.is_pressed(:escape) { answer = :canceled }
+    ui.key_help()
+  })
+
+  answer
+}
+
 const keys: List<(Text, Text)> = [
   ("Tab", "go to the next table: tasks, risks, features"),
   ("Up, Down", "choose a row"),
@@ -102,6 +119,7 @@ const keys: List<(Text, Text)> = [
   ("Space", "switch the feature on or off"),
   ("+ -", "raise or lower the confidence"),
   ("t", "terms: name, day rate, VAT, trials, seed"),
+  ("x", "export the quote with its assumptions"),
   ("u", "undo"),
   ("q", "quit. Changes are saved as you make them"),
 ]

@@ -10,6 +10,7 @@ import terminal
 import extra/term_ui as ui
 import ./app { App }
 import ./export
+import ./quote_file
 import ./sheet
 import ./sheet_file { SheetFile }
 import ./view
@@ -17,7 +18,8 @@ import ./view
 // Turns the estimates in SHEET into a fixed price. Changes are saved there as they're made.
 data Options {
   sheet: cli.File,
-  print: Bool,  // print the quote, and don't open the screen
+  quote: cli.File?,  // where x exports to (default: NAME.quote.txt in the working folder)
+  print: Bool,       // print the quote, and don't open the screen
 }
 
 Options is cli.Cli { sheet as "SHEET" }
@@ -50,13 +52,14 @@ fn autosave(path: Path, edit state: State) {
   }
 }
 
-fn run_on_screen(path: Path, file: SheetFile) -> ui.Ending {
+fn run_on_screen(path: Path, quote_path: Path, file: SheetFile) -> ui.Ending {
   var state = State { app: App.new(file.saved), file }
   var ending = ui.Ending.interrupted, terminal_failure: Failure? = none
   {
     (ended, received) = terminal.full_screen(time_to_stop, screen => with ScreenIo = screen.io() {
       ui.run(edit state, (edit draft, edit provider) => with ui.View = edit provider {
         view.show(edit draft.app)
+        quote_file.export_if_asked(edit draft.app, quote_path, path)
         autosave(path, edit draft)
       })
     })
@@ -97,7 +100,13 @@ fn run(options: Options) -> u8 {
     return 0
   }
 
-  match run_on_screen(path, file) {
+  quote_path: Path = if options.quote is some(named) {
+    named.path()
+  } else {
+    "./{quote_file.default_name(options.sheet.text())}"
+  }
+
+  match run_on_screen(path, quote_path, file) {
     :quit => 0
     :interrupted => 130  // as a shell reports Ctrl-C
   }

@@ -104,3 +104,12 @@ test "--print needs no terminal, but does need the sheet" {
   Env.arguments = ["missing.json", "--print"]
   expect main() == 1
 }
+
+test "x exports to a file that's named after the sheet, or by --quote" {
+  run_as_written()
+  (arguments, exported) =
+    each(("sheet.json", "sheet.quote.txt"), ("sheet.json --quote offer", "offer"))
+  Env.arguments = arguments.words().map(word => Text(word))
+  Stdin.after(1s, "+x+q")
+  expect main() == 0 and Fs.files[exported].contains("Confidence is 81%")
+}

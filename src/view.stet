@@ -65,6 +65,7 @@ fn sheet_keys(edit app: App) {
   if ui.is_pressed(:char('-')) { app.step_confidence(-1) }
   if ui.is_pressed(:char('t')) { app.dialog = :form(Form.for_terms(app.book.sheet.terms)) }
   if ui.is_pressed(:char('?')) { app.dialog = :help }
+  if ui.is_pressed(:char('x')) { app.export_request = :keeping_old }
   if ui.is_pressed(:char('u')) { app.undo() }
   if ui.is_pressed(:char('q')) { ui.quit() }
 }
@@ -84,7 +85,7 @@ fn status_line(app: App) {
   }
 
   ui.label(
-    "? keys  Tab table  a add  Enter edit  {own_key}t terms  q quit",
+    "? keys  Tab next  a add  Enter edit  {own_key}t terms  x export  q quit",
     style: ui.theme().muted,
   )
 }

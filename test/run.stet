@@ -2,7 +2,6 @@
 //
 // Keep this to starting, a key or two and quitting. Test whole screens with a ui.Session.
 import exec
-import io
 import net
 import settings
 import tasks
@@ -26,7 +25,6 @@ fn main() {
     input_permit: exec.any_input(),
   }
 
-  io.save("sheet.json", `{}`)
   :started(child) = exec.start("{program} sheet.json", options) else panic("it didn't start")
   terminal = Exec.stream(child, :input) else panic("it has no terminal")
   var screen = tui.Pane.new(80, 24, 0)

@@ -1,0 +1,33 @@
+// Exports the quote to a file.
+import io
+import ./app { App }
+import ./export
+
+// The quote that's already in the file may have been sent, so the user is asked before it's lost.
+pub fn export_if_asked(edit app: App, quote_path: Path, sheet_path: Path) {
+  request = app.export_request.take() else return
+  document = export.document(app.book.sheet)
+  {
+    if io.is_same_file(quote_path, sheet_path) {
+      app.notice = "Not exported: the quote would replace the sheet itself."
+    } else if request is :keeping_old and holds_other_text(quote_path, document) {
+      app.dialog = :replace_quote("{quote_path.display()}")
+    } else {
+      io.save(quote_path, document)
+      app.notice = "Exported to {quote_path.display()}."
+    }
+  } catch e {
+    app.notice = "Not exported: {e}"
+  }
+}
+
+fn holds_other_text(path: Path, document: Str) -> Bool {
+  contents = io.read(path) catch io.Error { reason: :missing, .. } { return false }
+  contents != document
+}
+
+// For "plans/portal.json", this is "portal.quote.txt".
+pub fn default_name(sheet_path: Str) -> Text {
+  (_, after_folder) = sheet_path.cut_last('/')
+  "{(after_folder else sheet_path).trim_suffix(".json")}.quote.txt"
+}

@@ -1,0 +1,41 @@
+import system { FakeDisk }
+import ./driver { Driver, quick_portal }
+
+with Fs, Disk, FileInfo, FileControl = FakeDisk.new()
+
+expect default_name("plans/portal.json") == "portal.quote.txt"
+expect default_name("v1.2") == "v1.2.quote.txt"
+
+fn press(edit driver: Driver, keys: Str, quote_path: Path = "quote.txt") -> Text {
+  driver.press(keys)
+  export_if_asked(edit driver.app, quote_path, "sheet.json")
+  driver.press("")
+}
+
+test "x exports the sheet as it stands, and asks before it replaces another quote" {
+  run_as_written()
+  var driver = Driver.new(quick_portal())
+  expect press(edit driver, "x").contains("Exported to quote.txt.")
+  expect press(edit driver, "x").contains("Exported to quote.txt.")
+
+  expect press(edit driver, "+x").contains("Replace")
+  expect not press(edit driver, "n").contains("Replace")
+  expect Fs.files["quote.txt"] == export.document(quick_portal())
+
+  expect press(edit driver, "x").contains("Replace")
+  expect press(edit driver, "y").contains("Exported")
+  expect Fs.files["quote.txt"].contains("Confidence is 81%")
+}
+
+test "an export that fails says so" {
+  var driver = Driver.new(quick_portal())
+  Fs.free_bytes = 0
+  expect press(edit driver, "x").contains("Not exported") and not Fs.files.has("quote.txt")
+}
+
+test "the quote never replaces the sheet" {
+  var driver = Driver.new(quick_portal())
+  Fs.files["sheet.json"] = copy "the sheet".bytes
+  expect press(edit driver, "x", "./sheet.json").contains("Not exported")
+  expect Fs.files["sheet.json"] == "the sheet"
+}
