@@ -38,6 +38,7 @@ fn form_dialog(edit form: Form, sheet: Sheet) -> Answer {
       })
     }
 
+    ui.text(form.complaint, style: ui.theme().error)
     if form.subject is :row(:task, _) {
       if not sheet.features.is_empty() {
         labeled("Feature", () => feature_chooser(edit form.feature, sheet))
@@ -48,7 +49,6 @@ fn form_dialog(edit form: Form, sheet: Sheet) -> Answer {
       }
     }
 
-    ui.text(form.complaint, style: ui.theme().error)
     ui.label("Tab next field  Ctrl-U clear it  Enter accept  Esc cancel", style: ui.theme().muted)
     if ui.is_pressed(:enter) { answer = :accepted }
     if ui.is_pressed(:escape) { answer = :canceled }

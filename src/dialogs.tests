@@ -30,6 +30,14 @@ test "a refused form stays open, on the field to correct" {
   expect driver.app.book.sheet.tasks[driver.app.task] == task("order history 2", 5, 6, 9)
 }
 
+test "a long list of risks doesn't hide why a form was refused" {
+  risks = List.filled_by(30, at => Risk { name: "risk {at}", chance: 1, impact: 1 })
+  var driver = Driver.new(Sheet.of(quick_portal().terms, [], risks, []))
+  expect driver.press("aA{"\t".repeat(33)} \r").contains("Low: enter")
+  driver.press("1\t2\t3\r")
+  expect driver.app.book.sheet.tasks == [task("A", 1, 2, 3, ["risk 29"])]
+}
+
 test "Enter edits the selected row, and Esc leaves it as it was" {
   var driver = Driver.new(quick_portal())
   driver.press("{down}\r\t\t\t0{escape}")
