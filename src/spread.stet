@@ -17,8 +17,15 @@ pub fn Spread.least(self) -> Days { @totals[0] }
 
 pub fn Spread.greatest(self) -> Days { @totals[@totals.size - 1] }
 
-// The least effort that's enough in `confidence` percent of the trials.
+// The effort is enough in `confidence` percent of the trials, and no smaller one is.
+pub spec fn is_percentile(effort: Days, totals: [Days], confidence: Int) -> Bool {
+  100 * totals.count(total => total < effort) < confidence * totals.size
+    and confidence * totals.size <= 100 * totals.count(total => total <= effort)
+}
+
 pub fn Spread.effort_at(self, confidence: Confidence) -> Days {
+  claim is_percentile(result, @totals, confidence)
+
   @totals[(@totals.size * confidence).ceil_div(100) - 1]
 }
 

@@ -11,18 +11,68 @@ pub data Trials { seed: Seed, count: TrialCount }
 
 pub fn Trials.of(terms: Terms) -> Trials { Trials { seed: terms.seed, count: terms.trials } }
 
+// A task's effort in one trial before any risk.
+pub spec fn drawn(seed: Seed, task: Task, trial: Size) -> TaskDays {
+  triangular(task.days, roll(row_key(seed, task.name, :task), trial))
+}
+
+// This doesn't depend on any task, so a risk can't strike one of its tasks and spare another.
+pub spec fn struck(seed: Seed, risk: Risk, trial: Size) -> Bool {
+  strikes(risk.chance, roll(row_key(seed, risk.name, :risk), trial))
+}
+
+// These three are in hundredths of a day.
+pub spec fn growth(seed: Seed, risk: Risk, task: Task, trial: Size) -> Int {
+  claim result >= 0
+
+  if task.risks.has(risk.name) { overrun(drawn(seed, task, trial), risk.impact).units } else { 0 }
+}
+
+pub spec fn extra(seed: Seed, risk: Risk, tasks: [Task], trial: Size) -> Int {
+  if struck(seed, risk, trial) { tasks.sum(task => growth(seed, risk, task, trial)) } else { 0 }
+}
+
+pub spec fn total(seed: Seed, tasks: [Task], risks: [Risk], trial: Size) -> Int {
+  tasks.sum(task => drawn(seed, task, trial).units)
+    + risks.sum(risk => extra(seed, risk, tasks, trial))
+}
+
 // The effort of all these tasks, with what the risks add to them.
 pub fn Trials.totals(self, tasks: [Task], risks: [Risk]) -> List<Days> {
+  claim result.size == @count
+  claim every trial in 0..@count { result[trial].units == total(@seed, tasks, risks, trial) }
+
   var totals = List.filled(@count, Days(0))
-  for task in tasks { totals = plus(totals, @efforts(task)) }
-  for risk in risks { totals = plus(totals, @extras(risk, tasks)) }
+  for at, task in tasks {
+    invariant every trial in 0..@count {
+      totals[trial].units == total(@seed, tasks[..at], [], trial)
+    }
+
+    totals = plus(totals, @efforts(task))
+  }
+
+  for at, risk in risks {
+    invariant every trial in 0..@count {
+      totals[trial].units == total(@seed, tasks, risks[..at], trial)
+    }
+
+    totals = plus(totals, @extras(risk, tasks))
+  }
+
   totals
 }
 
 // What one risk adds to these tasks. It's rolled once in each trial, for all of them.
 pub fn Trials.extras(self, risk: Risk, tasks: [Task]) -> List<Days> {
+  claim result.size == @count
+  claim every trial in 0..@count { result[trial].units == extra(@seed, risk, tasks, trial) }
+
   var at_stake = List.filled(@count, Days(0))
-  for task in tasks {
+  for at, task in tasks {
+    invariant every trial in 0..@count {
+      at_stake[trial].units == tasks[..at].sum(done => growth(@seed, risk, done, trial))
+    }
+
     if task.risks.has(risk.name) { at_stake = plus(at_stake, @overruns(task, risk.impact)) }
   }
 
