@@ -1,7 +1,7 @@
 // The price of a sheet, and what each risk and each feature adds to it.
 import ./sheet { DayRate, Days, Feature, Percent, Risk, Sheet, Terms }
-import ./spread { Spread }
-import ./trials { Trials, minus, plus }
+import ./spread { Spread, is_percentile }
+import ./trials { Trials, minus, order_changes_no_total, plus, total }
 
 // Hundredths of a złoty. It's this wide so that no sheet's price can overflow.
 pub type Grosze = i128
@@ -27,11 +27,31 @@ pub data Quote {
   features: List<FeatureCost>,
 }
 
+// The whole project's effort in each trial.
+fn project_totals(sheet: Sheet) -> List<Days> {
+  Trials.of(sheet.terms).totals(sheet.included_tasks(), sheet.risks)
+}
+
+// This net price, in grosze, pays for that much effort.
+spec fn pays_for(net: Int, effort: Days, day_rate: DayRate) -> Bool {
+  effort.units * day_rate.units <= net * 100
+}
+
 pub fn Quote.of(sheet: Sheet) -> Quote {
+  claim is_permutation(result.spread.totals, project_totals(sheet))
+  claim is_percentile(result.price.effort, project_totals(sheet), sheet.terms.confidence)
+  claim result.price.net == net_price(result.price.effort, sheet.terms.day_rate)
+  claim result.price == price_of(sheet.terms, project_totals(sheet))
+
+  // The firm doesn't lose money in more of the trials than it chose to.
+  claim 100 * project_totals(sheet)
+      .count(effort => pays_for(result.price.net, effort, sheet.terms.day_rate))
+    >= sheet.terms.confidence * sheet.terms.trials
+
   terms = sheet.terms
   trials = Trials.of(terms)
   tasks = sheet.included_tasks()
-  totals = trials.totals(tasks, sheet.risks)
+  totals = project_totals(sheet)
   price = price_of(terms, totals)
 
   var risks = sheet.risks.map(risk => {
@@ -56,9 +76,37 @@ pub fn Quote.of(sheet: Sheet) -> Quote {
   Quote { price, spread: Spread.of(totals), risk_reserve, risks, features }
 }
 
+pub proof fn order_changes_no_price(a: Sheet, b: Sheet) {
+  require a.terms == b.terms
+  require is_permutation(a.tasks, b.tasks), is_permutation(a.risks, b.risks)
+  require is_permutation(a.features, b.features)
+
+  claim project_totals(a) == project_totals(b)
+  claim Quote.of(a).price == Quote.of(b).price
+
+  prove every task in a.tasks { a.includes(task) == b.includes(task) }
+  prove is_permutation(a.included_tasks(), b.included_tasks())
+  prove every trial in 0..a.terms.trials {
+    total(a.terms.seed, a.included_tasks(), a.risks, trial)
+      == total(a.terms.seed, b.included_tasks(), b.risks, trial)
+  } by {
+    order_changes_no_total(
+      a.terms.seed,
+      a.included_tasks(),
+      b.included_tasks(),
+      a.risks,
+      b.risks,
+      trial,
+    )
+  }
+}
+
 // The price of a project whose trials came to these totals.
 fn price_of(terms: Terms, totals: [Days]) -> Price {
   require totals.size > 0
+  claim is_percentile(result.effort, totals, terms.confidence)
+  claim 100 * totals.count(needed => pays_for(result.net, needed, terms.day_rate))
+    >= terms.confidence * totals.size
 
   effort = Spread.of(totals).effort_at(terms.confidence)
   net = net_price(effort, terms.day_rate)
@@ -67,6 +115,8 @@ fn price_of(terms: Terms, totals: [Days]) -> Price {
 
 // Rounds up to a grosz, so that the price pays for all of the effort.
 fn net_price(effort: Days, day_rate: DayRate) -> Grosze {
+  claim pays_for(result, effort, day_rate) and not pays_for(result - 1, effort, day_rate)
+
   (i128(effort.units) * day_rate.units + 99).floor_div(100)
 }
 

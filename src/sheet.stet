@@ -7,7 +7,7 @@ import unicode
 pub type Days = Decimal(2)
 pub type Zloty = Decimal(2)
 
-// These ranges are far beyond any real quote. They keep the arithmetic exact, and the wait short.
+// These ranges are far beyond any real quote. They keep the arithmetic exact.
 pub type TaskDays = Days where 0 <= it <= 100_000
 pub type DayRate = Zloty where 0 <= it <= 1_000_000
 pub type Impact = Int where 0 <= it <= 10_000

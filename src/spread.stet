@@ -29,6 +29,16 @@ pub fn Spread.effort_at(self, confidence: Confidence) -> Days {
   @totals[(@totals.size * confidence).ceil_div(100) - 1]
 }
 
+pub proof fn more_confidence_never_takes_less(
+  spread: Spread,
+  lower: Confidence,
+  higher: Confidence,
+) {
+  require lower <= higher
+
+  claim spread.effort_at(lower) <= spread.effort_at(higher)
+}
+
 // The number of trials whose total is from `first` to `last`, including both.
 pub data Bin { first: Days, last: Days, count: Size }
 

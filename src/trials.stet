@@ -145,3 +145,30 @@ const one = 1 << 32
 fn overrun(effort: TaskDays, impact: Impact) -> Days {
   Days.units((effort.units * impact + 50) / 100)
 }
+
+pub proof fn order_changes_no_total(
+  seed: Seed,
+  tasks: [Task],
+  other_tasks: [Task],
+  risks: [Risk],
+  other_risks: [Risk],
+  trial: Size,
+) {
+  require is_permutation(tasks, other_tasks), is_permutation(risks, other_risks)
+
+  claim total(seed, tasks, risks, trial) == total(seed, other_tasks, other_risks, trial)
+
+  permutation_sum(tasks, other_tasks, task => drawn(seed, task, trial).units)
+  prove every risk in risks {
+    extra(seed, risk, tasks, trial) == extra(seed, risk, other_tasks, trial)
+  } by {
+    permutation_sum(tasks, other_tasks, task => growth(seed, risk, task, trial))
+  }
+
+  sum_same(
+    risks,
+    risk => extra(seed, risk, tasks, trial),
+    risk => extra(seed, risk, other_tasks, trial),
+  )
+  permutation_sum(risks, other_risks, risk => extra(seed, risk, other_tasks, trial))
+}
