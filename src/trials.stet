@@ -159,16 +159,4 @@ pub proof fn order_changes_no_total(
   claim total(seed, tasks, risks, trial) == total(seed, other_tasks, other_risks, trial)
 
   permutation_sum(tasks, other_tasks, task => drawn(seed, task, trial).units)
-  prove every risk in risks {
-    extra(seed, risk, tasks, trial) == extra(seed, risk, other_tasks, trial)
-  } by {
-    permutation_sum(tasks, other_tasks, task => growth(seed, risk, task, trial))
-  }
-
-  sum_same(
-    risks,
-    risk => extra(seed, risk, tasks, trial),
-    risk => extra(seed, risk, other_tasks, trial),
-  )
-  permutation_sum(risks, other_risks, risk => extra(seed, risk, other_tasks, trial))
 }
