@@ -65,11 +65,12 @@ Sheet is Json { is_saved = true }
 pub type RowKind = task | risk | feature
 
 // Why a sheet is refused.
-pub type Problem = repeated(RowKind, Text) | unknown(RowKind, Text)
+pub type Problem = repeated(RowKind, Text) | unknown(RowKind, Text) | marked_twice(Text)
 
 pub fn Problem.message(self) -> Text {
   match self {
     :repeated(kind, name) => "there's already a {kind.name} called \"{name}\""
+    :marked_twice(name) => "a task lists the risk \"{name}\" twice"
     :unknown(kind, name) => "there's no {kind.name} called \"{name}\""
   }
 }
@@ -102,6 +103,7 @@ fn Sheet.check(self) {
 
     for name in task.risks {
       if not @risks.any(risk => risk.name == name) { fail Problem.unknown(:risk, name) }
+      if task.risks.count(mark => mark == name) > 1 { fail Problem.marked_twice(name) }
     }
   }
 }

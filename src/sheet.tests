@@ -28,6 +28,13 @@ test "a task can't name a risk or a feature that the sheet lacks" {
   expect with_task(start + `"feature":"App"`) fails Problem(:unknown(:feature, "App"))
 }
 
+test "a task can't list one risk twice" {
+  risks = [Risk { name: "Late", chance: 1, impact: 1 }]
+  expect Sheet.of(Terms {}, [task("A", 1, 2, 3, ["Late", "Late"])], risks, []) fails :marked_twice(
+    "Late"
+  )
+}
+
 test "a file with a bad value or a misspelled field is refused" {
   fields = each(
     `"name":"A","days":{"low":3,"likely":2,"high":4}`,
