@@ -149,7 +149,7 @@ fn App.apply_or_explain(edit self, change: Change) -> ignorable Bool {
 
 fn App.price_movement(self, former_price: Grosze) -> Text {
   rise = @book.quote.price.net - former_price
-  if rise == 0 { return "The price is the same." }
+  if rise == 0 { return "The net price is the same." }
   "The net price {if rise > 0 { "rose" } else { "fell" }} by {money(rise.abs())}."
 }
 

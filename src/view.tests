@@ -55,7 +55,7 @@ test "+ and - choose the confidence, from 1% to 99%" {
 
 test "moving a task takes the selection along, and leaves the price alone" {
   var driver = Driver.new(quick_portal())
-  expect driver.press("[]]").contains("The price is the same.")
+  expect driver.press("[]]").contains("The net price is the same.")
   expect driver.app.task == 2 and driver.app.book.sheet.tasks[2].name == "Analysis and design"
 }
 
