@@ -12,3 +12,21 @@
 4. What a feature or a risk is said to add is exactly how far the price moves with and without it.
 5. The quote on the screen and in the export is the quote of the sheet as it stands.
 6. Nobody's estimates are lost or overwritten without a word.
+
+## Other rules
+- Effort is in person-days, to a hundredth. Each task's effort and each risk's growth of it round to the nearest hundredth.
+- The net price is the effort times one day rate, rounded up to a grosz, so any margin goes in the rate. VAT rounds half up.
+- A new sheet has a day rate of 1 500 zł, 23% VAT, 80% confidence, 10 000 trials and seed 1.
+- Percentages are whole numbers. Confidence runs from 1% to 99%, since no number of trials supports 100%.
+- An estimate is at most 100 000 days, an impact 10 000%, the day rate 1 000 000 zł, and there are at most 1 000 000 trials. Rows aren't limited.
+- A number may have a decimal comma or point, and spaces between thousands. "1,600" is refused as ambiguous.
+- A row's random numbers come from the seed and its name. So renaming a task or a risk moves the price a little, as another seed would.
+- No two tasks, risks or features share a name, whatever its case.
+- A task belongs to at most one feature. A feature can't be deleted while it has tasks. Deleting a risk unmarks its tasks.
+- "Adds" is for changing one row alone, at the chosen confidence, so those amounts don't sum. A risk that's too rare to reach that confidence may add little or nothing, however hard it hits.
+- Risks are listed by cost, and numbered by their place in the sheet.
+- Every change runs all the trials again, and the screen waits for them. At 10 000 trials that's under 0.1 s for 100 tasks, and about 1 s for 1 000.
+- A change is saved within a quarter of a second, and at exit. A missing file is created at the first change. A file that isn't a valid sheet is refused and left alone.
+- If a save fails, or somebody else has changed the file, the screen says NOT SAVED. If that lasts until exit, the sheet is printed as JSON and the exit code is 1.
+- Undo goes back to the start of the session.
+- An export goes to the working folder unless `--quote` names a file. It asks before it replaces a different file, and never replaces the sheet.
