@@ -1,7 +1,7 @@
 // The price of a sheet, and what each risk and each feature adds to it.
 import ./sheet { DayRate, Days, Feature, Percent, Risk, Sheet, Terms }
 import ./spread { Spread, is_percentile }
-import ./trials { Trials, minus, order_changes_no_total, plus, total }
+import ./trials { Trials, is_rounded_percent, minus, order_changes_no_total, plus, total }
 
 // Hundredths of a złoty. It's this wide so that no sheet's price can overflow.
 pub type Grosze = i128
@@ -41,7 +41,11 @@ pub fn Quote.of(sheet: Sheet) -> Quote {
   claim is_permutation(result.spread.totals, project_totals(sheet))
   claim is_percentile(result.price.effort, project_totals(sheet), sheet.terms.confidence)
   claim result.price.net == net_price(result.price.effort, sheet.terms.day_rate)
+  claim is_rounded_percent(result.price.vat, result.price.net, sheet.terms.vat)
   claim result.price == price_of(sheet.terms, project_totals(sheet))
+
+  // A client who works out the gross price from the net one gets the same figure.
+  claim is_rounded_percent(result.price.gross(), result.price.net, 100 + sheet.terms.vat)
 
   // The firm doesn't lose money in more of the trials than it chose to.
   claim 100 * project_totals(sheet)
@@ -121,4 +125,8 @@ fn net_price(effort: Days, day_rate: DayRate) -> Grosze {
 }
 
 // As on a Polish invoice, half a grosz rounds up.
-fn vat_on(net: Grosze, vat: Percent) -> Grosze { (net * vat + 50).floor_div(100) }
+fn vat_on(net: Grosze, vat: Percent) -> Grosze {
+  claim is_rounded_percent(result, net, vat)
+
+  (net * vat + 50).floor_div(100)
+}

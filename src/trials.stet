@@ -24,6 +24,11 @@ pub spec fn struck(seed: Seed, risk: Risk, trial: Size) -> Bool {
 // These three are in hundredths of a day.
 pub spec fn growth(seed: Seed, risk: Risk, task: Task, trial: Size) -> Int {
   claim result >= 0
+  claim if task.risks.has(risk.name) {
+    is_rounded_percent(result, drawn(seed, task, trial).units, risk.impact)
+  } else {
+    result == 0
+  }
 
   if task.risks.has(risk.name) { overrun(drawn(seed, task, trial), risk.impact).units } else { 0 }
 }
@@ -124,7 +129,25 @@ fn roll(key: u64, index: Int) -> u64 {
   rng.next()
 }
 
-fn strikes(chance: Percent, bits: u64) -> Bool { Int(bits % 100) < chance }
+fn strikes(chance: Percent, bits: u64) -> Bool {
+  claim if chance == 0 { not result }
+  claim if chance == 100 { result }
+
+  Int(bits % 100) < chance
+}
+
+// Of each hundred values that a roll can have, exactly `chance` strike. That rolls are spread
+// evenly over their values is only tested.
+pub proof fn strikes_by_its_chance(chance: Percent, first: u64) {
+  require first % 100 == 0, first + 99 < 1 << 64
+
+  claim range_list(0, 100).count(step => strikes(chance, u64(first + step))) == chance
+
+  count_same(range_list(0, 100), step => strikes(chance, u64(first + step)), step => step < chance)
+  prove every n in 0..=100 {
+    range_list(0, n).count(step => step < chance) == min(n, chance)
+  }
+}
 
 // Draws from the triangular distribution by Stein and Keblis's "minmax" method, which weighs the
 // larger and the smaller of two uniform numbers. It needs no floats, so every machine agrees.
@@ -141,8 +164,15 @@ fn triangular(days: Estimate, bits: u64) -> TaskDays {
 // The uniform numbers in `triangular` are fractions of this.
 const one = 1 << 32
 
+// `share` is the whole number that's nearest to that percentage of `amount`. A half rounds up.
+pub spec fn is_rounded_percent(share: Int, amount: Int, percent: Int) -> Bool {
+  -50 < 100 * share - amount * percent <= 50
+}
+
 // Rounds to the nearest hundredth of a day.
 fn overrun(effort: TaskDays, impact: Impact) -> Days {
+  claim is_rounded_percent(result.units, effort.units, impact)
+
   Days.units((effort.units * impact + 50) / 100)
 }
 

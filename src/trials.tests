@@ -66,3 +66,10 @@ test "row order changes no trial" (plan: SheetPlan) {
   expect trials.totals(sheet.tasks.reversed(), sheet.risks.reversed())
     == trials.totals(sheet.tasks, sheet.risks)
 }
+
+test "each task's growth is rounded by itself, and half a hundredth rounds up" {
+  tasks = [task("A", 0.01, 0.01, 0.01, ["Late"]), task("B", 0.01, 0.01, 0.01, ["Late"])]
+  (impact, expected) = each((49, Days(0.02)), (50, Days(0.04)), (149, Days(0.04)))
+  risk = Risk { name: "Late", chance: 100, impact }
+  expect Trials { seed: 1, count: 1 }.totals(tasks, [risk]) == [expected]
+}
