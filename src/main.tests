@@ -96,6 +96,22 @@ test "a file that isn't a sheet is left alone" {
   expect main() == 1 and Fs.files["sheet.json"] == contents
 }
 
+test "a sheet whose rows don't fit together is refused, with the reason" {
+  run_as_written()
+  (links, reason) = each(
+    (`"feature":"App"`, `there's no feature called "App"`),
+    (`"risks":["late"]`, `there's no risk called "late"`),
+    (`"risks":["Late","Late"]`, `a task lists the risk "Late" twice`),
+  )
+  contents = `{"risks":[{"name":"Late","chance":1,"impact":1}],`
+    + `"tasks":[{"name":"A","days":{"low":1,"likely":2,"high":3},`
+    + links
+    + `}]}`
+  Fs.files["sheet.json"] = copy contents.bytes
+  expect main() == 1 and Fs.files["sheet.json"] == contents
+  expect Log.lines == ["estimate: can't read the sheet: {reason}"]
+}
+
 test "--print needs no terminal, but does need the sheet" {
   run_as_written()
   Terminal.attached = false

@@ -59,8 +59,40 @@ pub type Sheet {
   pub readonly risks: List<Risk> = [],
   pub readonly features: List<Feature> = [],
 }
+  claim is_valid(@tasks, @risks, @features)
 
-Sheet is Json { is_saved = true }
+// What a file holds. It isn't a Sheet until it's checked.
+data SavedSheet {
+  terms: Terms = Terms {},
+  tasks: List<Task> = [],
+  risks: List<Risk> = [],
+  features: List<Feature> = [],
+}
+
+SavedSheet is Json { is_saved = true }
+
+// No two rows of a table share a name, and a task names only rows that are there, each once.
+pub spec fn is_valid(tasks: [Task], risks: [Risk], features: [Feature]) -> Bool {
+  are_distinct(tasks.map(task => task.name))
+    and are_distinct(risks.map(risk => risk.name))
+    and are_distinct(features.map(feature => feature.name))
+    and every task in tasks { has_valid_links(task, risks, features) }
+}
+
+pub spec fn are_distinct(names: [Name]) -> Bool {
+  every later in 0..names.size {
+    every earlier in 0..later {
+      unicode.name_key(names[earlier]) != unicode.name_key(names[later])
+    }
+  }
+}
+
+pub spec fn has_valid_links(task: Task, risks: [Risk], features: [Feature]) -> Bool {
+  (task.feature is none or any feature in features { task.feature == feature.name })
+    and every mark in task.risks {
+      task.risks.count_of(mark) == 1 and any risk in risks { risk.name == mark }
+    }
+}
 
 pub type RowKind = task | risk | feature
 
@@ -78,51 +110,78 @@ pub fn Problem.message(self) -> Text {
 pub fn Sheet.empty() -> Sheet { Sheet {} }
 
 pub fn Sheet.of(terms: Terms, tasks: [Task], risks: [Risk], features: [Feature]) -> Sheet {
-  sheet = Sheet { terms, tasks, risks, features }
-  sheet.check()
-  sheet
+  claim succeeds == is_valid(tasks, risks, features)
+  claim if succeeds {
+    result.terms == terms
+      and result.tasks == tasks
+      and result.risks == risks
+      and result.features == features
+  }
+
+  check_distinct(:task, tasks.map(task => task.name))
+  check_distinct(:risk, risks.map(risk => risk.name))
+  check_distinct(:feature, features.map(feature => feature.name))
+  for task in tasks { check_links(task, risks, features) }
+  Sheet { terms, tasks, risks, features }
 }
 
 pub fn Sheet.from_json(bytes: [u8]) -> Sheet {
-  sheet = json.decode_saved<Sheet>(bytes)
-  sheet.check()
-  sheet
+  saved = json.decode_saved<SavedSheet>(bytes)
+  Sheet.of(saved.terms, saved.tasks, saved.risks, saved.features)
 }
 
-pub fn Sheet.to_json(self) -> Text { json.pretty(json.encode(self)) + "\n" }
+pub fn Sheet.to_json(self) -> Text {
+  saved = SavedSheet { terms: @terms, tasks: @tasks, risks: @risks, features: @features }
+  json.pretty(json.encode(saved)) + "\n"
+}
 
-fn Sheet.check(self) {
-  check_distinct(:task, @tasks.map(task => task.name))
-  check_distinct(:risk, @risks.map(risk => risk.name))
-  check_distinct(:feature, @features.map(feature => feature.name))
+fn check_links(task: Task, risks: [Risk], features: [Feature]) {
+  claim succeeds == has_valid_links(task, risks, features)
 
-  for task in @tasks {
-    if task.feature is some(name) and not @features.any(feature => feature.name == name) {
-      fail Problem.unknown(:feature, name)
-    }
+  if task.feature is some(name) and not features.any(feature => feature.name == name) {
+    fail Problem.unknown(:feature, name)
+  }
 
-    for name in task.risks {
-      if not @risks.any(risk => risk.name == name) { fail Problem.unknown(:risk, name) }
-      if task.risks.count(mark => mark == name) > 1 { fail Problem.marked_twice(name) }
-    }
+  for name in task.risks {
+    if not risks.any(risk => risk.name == name) { fail Problem.unknown(:risk, name) }
+    if task.risks.count(mark => mark == name) > 1 { fail Problem.marked_twice(name) }
   }
 }
 
 // A row's random numbers come from its name, so two rows with one name would rise and fall
 // together.
 fn check_distinct(kind: RowKind, names: [Name]) {
+  claim succeeds == are_distinct(names)
+
   var seen = Set<Text>()
   for name in names {
     if not seen.add(unicode.name_key(name)) { fail Problem.repeated(kind, name) }
   }
 }
 
+pub spec fn is_wanted(task: Task, features: [Feature]) -> Bool {
+  name = task.feature else return true
+  features.has(Feature { name, is_on: true })
+}
+
 // Returns whether the quote pays for this task.
 pub fn Sheet.includes(self, task: Task) -> Bool {
+  claim result == is_wanted(task, @features)
+
   task.feature is none or @features.any(feature => feature.is_on and task.feature == feature.name)
 }
 
-pub fn Sheet.included_tasks(self) -> List<Task> { @tasks.filter(task => @includes(task)) }
+pub fn Sheet.included_tasks(self) -> List<Task> {
+  // These are just the tasks with no feature, or with one that's on.
+  claim result == @tasks.filter(task => is_wanted(task, @features))
+
+  // No work goes unpaid unless its feature was switched off, and none of that is charged for.
+  claim every task in @tasks {
+    result.has(task) != @features.any(feature => task.feature == feature.name and not feature.is_on)
+  }
+
+  @tasks.filter(task => @includes(task))
+}
 
 pub fn Sheet.tasks_of(self, feature: Feature) -> List<Task> {
   @tasks.filter(task => task.feature == feature.name)
