@@ -1,4 +1,6 @@
+import ./changes { changed }
 import ./samples { SheetPlan, portal, shuffled, task }
+import ./sheet { Task }
 
 test "a certain project is priced at the day rate, plus VAT" {
   quote = Quote.of(Sheet.of(Terms { day_rate: 1600 }, [task("A", 12.5, 12.5, 12.5)], [], []))
@@ -49,7 +51,9 @@ fn net_with(sheet: Sheet, risks: [Risk], features: [Feature]) -> Grosze {
 
 test "a feature adds exactly what switching it on adds" (plan: SheetPlan) {
   sheet = plan.sheet()
-  for at, cost in Quote.of(sheet).features {
+  costs = Quote.of(sheet).features
+  expect costs.size == sheet.features.size
+  for at, cost in costs {
     var on = copy sheet.features, off = copy sheet.features
     on[at].is_on = true
     off[at].is_on = false
@@ -61,15 +65,28 @@ test "a feature adds exactly what switching it on adds" (plan: SheetPlan) {
 test "a risk adds exactly what ruling it out saves" (plan: SheetPlan) {
   sheet = plan.sheet()
   quote = Quote.of(sheet)
-  expect quote.risks.size == 3 and quote.risks.map(cost => -cost.adds).is_sorted()
+  expect quote.risks.size == sheet.risks.size and quote.risks.map(cost => -cost.adds).is_sorted()
+  expect sheet.risks.all(risk => quote.risks.any(cost => cost.risk == risk))
   for cost in quote.risks {
     risks =
       sheet.risks.map(risk => if risk == cost.risk { Risk { ..risk, chance: 0 } } else { risk })
     expect cost.adds == quote.price.net - net_with(sheet, risks, sheet.features) and cost.adds >= 0
+
+    deleted = changed(sheet, :remove(:risk, sheet.risk_position(cost.risk.name)))
+    expect cost.adds == quote.price.net - Quote.of(deleted).price.net
   }
 
   harmless = sheet.risks.map(risk => Risk { ..risk, chance: 0 })
   expect quote.risk_reserve == quote.price.net - net_with(sheet, harmless, sheet.features)
+}
+
+test "a row that touches no task in the price adds nothing, and ties go by name" {
+  risks = ["Unused", "Only in the app"].map(name => Risk { name, chance: 100, impact: 50 })
+  features = [Feature { name: "Empty" }, Feature { name: "App", is_on: false }]
+  tasks = [task("A", 1, 2, 3), Task { ..task("B", 2, 2, 2, ["Only in the app"]), feature: "App" }]
+  quote = Quote.of(Sheet.of(Terms { day_rate: 100, trials: 50 }, tasks, risks, features))
+  expect quote.risks == [RiskCost { risk: risks[1], adds: 0 }, RiskCost { risk: risks[0], adds: 0 }]
+  expect quote.risk_reserve == 0 and quote.features.map(cost => cost.adds) == [0, 300_00]
 }
 
 test "a price beyond 64 bits is still exact" {

@@ -16,35 +16,50 @@ pub fn task(
   Task { name, days: Estimate { low, likely, high }, risks }
 }
 
-type FeatureNumber = Int where 0 <= it < 2
 type FewTrials = Int where 1 <= it <= 60
 
-data TaskPlan { days: [TaskDays; 3], feature: FeatureNumber?, marks: [Bool; 3] }
+const max_risks = 11  // This is more than there are digit keys.
+const max_features = 5
+
+type RiskCount = Int where 0 <= it <= max_risks
+type FeatureCount = Int where 0 <= it <= max_features
+type FeatureNumber = Int where 0 <= it < max_features
+
+data TaskPlan { days: [TaskDays; 3], feature: FeatureNumber?, marks: [Bool; max_risks] }
 
 // Every generated plan makes a valid sheet. It has few risks and features, so that tasks share
-// them.
+// them, and it may have none.
 pub type SheetPlan {
   terms: Terms,
   trials: FewTrials,
   tasks: List<TaskPlan>,
-  risks: [(Percent, Impact); 3],
-  switches: [Bool; 2],
+  risk_count: RiskCount,
+  risks: [(Percent, Impact); max_risks],
+  feature_count: FeatureCount,
+  switches: [Bool; max_features],
 }
 
 pub fn SheetPlan.sheet(self) -> Sheet {
-  tasks = List.filled_by(@tasks.size, at => @tasks[at].task("task {at}"))
-  risks =
-    List.filled_by(3, at => Risk { name: "risk {at}", chance: @risks[at].0, impact: @risks[at].1 })
-  features = List.filled_by(2, at => Feature { name: "feature {at}", is_on: @switches[at] })
+  risks = List.filled_by(@risk_count, at => {
+    (chance, impact) = @risks[at]
+    Risk { name: "risk {at}", chance, impact }
+  })
+
+  features =
+    List.filled_by(@feature_count, at => Feature { name: "feature {at}", is_on: @switches[at] })
+  tasks = List.filled_by(@tasks.size, at => @tasks[at].task("task {at}", risks, features))
   Sheet.of(Terms { ..@terms, trials: @trials }, tasks, risks, features)
 }
 
-fn TaskPlan.task(self, name: Name) -> Task {
+fn TaskPlan.task(self, name: Name, risks: [Risk], features: [Feature]) -> Task {
   days = @days.sorted()
   var planned = task(name, days[0], days[1], days[2])
-  if @feature is some(number) { planned.feature = "feature {number}" }
-  for at, is_marked in @marks {
-    if is_marked { planned.risks.push("risk {at}") }
+  if @feature is some(number) and not features.is_empty() {
+    planned.feature = features[number % features.size].name
+  }
+
+  for at, risk in risks {
+    if @marks[at] { planned.risks.push(risk.name) }
   }
 
   planned
