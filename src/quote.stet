@@ -1,5 +1,7 @@
 // The price of a sheet, and what each risk and each feature adds to it.
-import ./sheet { DayRate, Days, Feature, Percent, Risk, Sheet, Terms }
+part proofs/quote
+
+import ./sheet { DayRate, Days, Feature, Percent, Risk, Sheet, Task, Terms }
 import ./spread { Spread, is_percentile }
 import ./trials { Trials, is_rounded_percent, minus, order_changes_no_total, plus, total }
 
@@ -37,7 +39,26 @@ spec fn pays_for(net: Int, effort: Days, day_rate: DayRate) -> Bool {
   effort.units * day_rate.units <= net * 100
 }
 
+// The number of trials in which this net price pays for these tasks, under these risks.
+spec fn paid_trials(net: Int, terms: Terms, tasks: [Task], risks: [Risk]) -> Int {
+  range_list(0, terms.trials)
+    .count(trial => total(terms.seed, tasks, risks, trial) * terms.day_rate.units <= net * 100)
+}
+
+// This is the least net price that pays for the work in the chosen share of the trials.
+spec fn is_price(net: Int, terms: Terms, tasks: [Task], risks: [Risk]) -> Bool {
+  100 * paid_trials(net - 1, terms, tasks, risks) < terms.confidence * terms.trials
+    and terms.confidence * terms.trials <= 100 * paid_trials(net, terms, tasks, risks)
+}
+
+spec fn are_totals(totals: [Days], terms: Terms, tasks: [Task], risks: [Risk]) -> Bool {
+  totals.size == terms.trials and every trial in 0..terms.trials {
+    totals[trial].units == total(terms.seed, tasks, risks, trial)
+  }
+}
+
 pub fn Quote.of(sheet: Sheet) -> Quote {
+  claim is_price(result.price.net, sheet.terms, sheet.included_tasks(), sheet.risks)
   claim is_permutation(result.spread.totals, project_totals(sheet))
   claim is_percentile(result.price.effort, project_totals(sheet), sheet.terms.confidence)
   claim result.price.net == net_price(result.price.effort, sheet.terms.day_rate)
@@ -52,11 +73,16 @@ pub fn Quote.of(sheet: Sheet) -> Quote {
       .count(effort => pays_for(result.price.net, effort, sheet.terms.day_rate))
     >= sheet.terms.confidence * sheet.terms.trials
 
+  // Without its reserve, the price is that of the same tasks with no risks.
+  claim is_price(result.price.net - result.risk_reserve, sheet.terms, sheet.included_tasks(), [])
+  claim 0 <= result.risk_reserve <= result.price.net
+
   terms = sheet.terms
   trials = Trials.of(terms)
   tasks = sheet.included_tasks()
   totals = project_totals(sheet)
   price = price_of(terms, totals)
+  proof percentile_gives_price(price.net, price.effort, totals, terms, tasks, sheet.risks)
 
   var risks = sheet.risks.map(risk => {
     ruled_out = price_of(terms, minus(totals, trials.extras(risk, tasks)))
@@ -76,33 +102,21 @@ pub fn Quote.of(sheet: Sheet) -> Quote {
     FeatureCost { feature, adds }
   })
 
-  risk_reserve = price.net - price_of(terms, trials.totals(tasks, [])).net
+  risk_reserve = reserve(terms, tasks, sheet.risks, price.net)
   Quote { price, spread: Spread.of(totals), risk_reserve, risks, features }
 }
 
-pub proof fn order_changes_no_price(a: Sheet, b: Sheet) {
-  require a.terms == b.terms
-  require is_permutation(a.tasks, b.tasks), is_permutation(a.risks, b.risks)
-  require is_permutation(a.features, b.features)
+fn reserve(terms: Terms, tasks: [Task], risks: [Risk], net: Grosze) -> Grosze {
+  proved require is_price(net, terms, tasks, risks)
+  claim is_price(net - result, terms, tasks, [])
+  claim 0 <= result <= net
 
-  claim project_totals(a) == project_totals(b)
-  claim Quote.of(a).price == Quote.of(b).price
-
-  // Both sheets include the same tasks, so each trial adds up the same numbers.
-  prove is_permutation(a.included_tasks(), b.included_tasks())
-  prove every trial in 0..a.terms.trials {
-    total(a.terms.seed, a.included_tasks(), a.risks, trial)
-      == total(a.terms.seed, b.included_tasks(), b.risks, trial)
-  } by {
-    order_changes_no_total(
-      a.terms.seed,
-      a.included_tasks(),
-      b.included_tasks(),
-      a.risks,
-      b.risks,
-      trial,
-    )
-  }
+  totals = Trials.of(terms).totals(tasks, [])
+  riskless = price_of(terms, totals)
+  proof percentile_gives_price(riskless.net, riskless.effort, totals, terms, tasks, [])
+  proof more_work_never_costs_less(riskless.net, net, terms, tasks, [], tasks, risks)
+  proof price_is_never_negative(riskless.net, terms, tasks, [])
+  net - riskless.net
 }
 
 // The price of a project whose trials came to these totals.

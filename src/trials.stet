@@ -34,10 +34,14 @@ pub spec fn growth(seed: Seed, risk: Risk, task: Task, trial: Size) -> Int {
 }
 
 pub spec fn extra(seed: Seed, risk: Risk, tasks: [Task], trial: Size) -> Int {
+  claim result >= 0
+
   if struck(seed, risk, trial) { tasks.sum(task => growth(seed, risk, task, trial)) } else { 0 }
 }
 
 pub spec fn total(seed: Seed, tasks: [Task], risks: [Risk], trial: Size) -> Int {
+  claim result >= 0
+
   tasks.sum(task => drawn(seed, task, trial).units)
     + risks.sum(risk => extra(seed, risk, tasks, trial))
 }

@@ -1,0 +1,88 @@
+// How the quotes of two sheets compare, and the lemmas behind the claims in quote.stet.
+part of quote
+
+pub proof fn order_changes_no_price(a: Sheet, b: Sheet) {
+  require a.terms == b.terms
+  require is_permutation(a.tasks, b.tasks), is_permutation(a.risks, b.risks)
+  require is_permutation(a.features, b.features)
+
+  claim project_totals(a) == project_totals(b)
+  claim Quote.of(a).price == Quote.of(b).price
+
+  // Both sheets include the same tasks, so each trial adds up the same numbers.
+  prove is_permutation(a.included_tasks(), b.included_tasks())
+  prove every trial in 0..a.terms.trials {
+    total(a.terms.seed, a.included_tasks(), a.risks, trial)
+      == total(a.terms.seed, b.included_tasks(), b.risks, trial)
+  } by {
+    order_changes_no_total(
+      a.terms.seed,
+      a.included_tasks(),
+      b.included_tasks(),
+      a.risks,
+      b.risks,
+      trial,
+    )
+  }
+}
+
+proof fn percentile_gives_price(
+  net: Int,
+  effort: Days,
+  totals: [Days],
+  terms: Terms,
+  tasks: [Task],
+  risks: [Risk],
+) {
+  require are_totals(totals, terms, tasks, risks), is_percentile(effort, totals, terms.confidence)
+  require pays_for(net, effort, terms.day_rate), not pays_for(net - 1, effort, terms.day_rate)
+
+  claim is_price(net, terms, tasks, risks)
+
+  counts_paid_trials(net, totals, terms, tasks, risks)
+  counts_paid_trials(net - 1, totals, terms, tasks, risks)
+  prove totals.count(needed => needed <= effort)
+    <= totals.count(needed => pays_for(net, needed, terms.day_rate))
+  prove totals.count(needed => pays_for(net - 1, needed, terms.day_rate))
+    <= totals.count(needed => needed < effort)
+}
+
+proof fn counts_paid_trials(net: Int, totals: [Days], terms: Terms, tasks: [Task], risks: [Risk]) {
+  require are_totals(totals, terms, tasks, risks)
+
+  claim paid_trials(net, terms, tasks, risks)
+    == totals.count(needed => pays_for(net, needed, terms.day_rate))
+
+  prove every n in 0..=totals.size {
+    range_list(0, n)
+        .count(trial => total(terms.seed, tasks, risks, trial) * terms.day_rate.units <= net * 100)
+      == totals[..n].count(needed => pays_for(net, needed, terms.day_rate))
+  }
+}
+
+proof fn more_work_never_costs_less(
+  less: Int,
+  more: Int,
+  terms: Terms,
+  tasks: [Task],
+  risks: [Risk],
+  more_tasks: [Task],
+  more_risks: [Risk],
+) {
+  require is_price(less, terms, tasks, risks), is_price(more, terms, more_tasks, more_risks)
+  require every trial in 0..terms.trials {
+    total(terms.seed, tasks, risks, trial) <= total(terms.seed, more_tasks, more_risks, trial)
+  }
+
+  claim less <= more
+
+  prove if more < less {
+    paid_trials(more, terms, more_tasks, more_risks) <= paid_trials(less - 1, terms, tasks, risks)
+  }
+}
+
+proof fn price_is_never_negative(net: Int, terms: Terms, tasks: [Task], risks: [Risk]) {
+  require is_price(net, terms, tasks, risks)
+
+  claim net >= 0
+}
