@@ -3,7 +3,7 @@ part proofs/quote
 
 import ./sheet { DayRate, Days, Feature, Percent, Risk, Sheet, Task, Terms }
 import ./spread { Spread, is_percentile }
-import ./trials { Trials, is_rounded_percent, minus, order_changes_no_total, plus, total }
+import ./trials { Trials, extra, is_rounded_percent, minus, order_changes_no_total, plus, total }
 
 // Hundredths of a złoty. It's this wide so that no sheet's price can overflow.
 pub type Grosze = i128
@@ -57,6 +57,8 @@ spec fn are_totals(totals: [Days], terms: Terms, tasks: [Task], risks: [Risk]) -
   }
 }
 
+spec fn others(risks: [Risk], risk: Risk) -> [Risk] { risks.filter(other => other != risk) }
+
 pub fn Quote.of(sheet: Sheet) -> Quote {
   claim is_price(result.price.net, sheet.terms, sheet.included_tasks(), sheet.risks)
   claim is_permutation(result.spread.totals, project_totals(sheet))
@@ -73,6 +75,20 @@ pub fn Quote.of(sheet: Sheet) -> Quote {
       .count(effort => pays_for(result.price.net, effort, sheet.terms.day_rate))
     >= sheet.terms.confidence * sheet.terms.trials
 
+  // Each risk is listed once. Without what it adds, the price is that under the other risks alone.
+  claim is_permutation(result.risks.map(cost => cost.risk), sheet.risks)
+  claim every cost in result.risks {
+    is_price(
+      result.price.net - cost.adds,
+      sheet.terms,
+      sheet.included_tasks(),
+      others(sheet.risks, cost.risk),
+    )
+  }
+
+  claim every cost in result.risks { 0 <= cost.adds <= result.risk_reserve }
+  claim every at in 1..result.risks.size { result.risks[at - 1].adds >= result.risks[at].adds }
+
   // Without its reserve, the price is that of the same tasks with no risks.
   claim is_price(result.price.net - result.risk_reserve, sheet.terms, sheet.included_tasks(), [])
   claim 0 <= result.risk_reserve <= result.price.net
@@ -84,13 +100,7 @@ pub fn Quote.of(sheet: Sheet) -> Quote {
   price = price_of(terms, totals)
   proof percentile_gives_price(price.net, price.effort, totals, terms, tasks, sheet.risks)
 
-  var risks = sheet.risks.map(risk => {
-    ruled_out = price_of(terms, minus(totals, trials.extras(risk, tasks)))
-    RiskCost { risk, adds: price.net - ruled_out.net }
-  })
-
-  risks.sort_by(cost => (-cost.adds, cost.risk.name[..]))
-
+  risks = ranked(sheet.risks.map(risk => risk_cost(sheet, risk, tasks, totals, price.net)))
   features = sheet.features.map(feature => {
     own = trials.totals(sheet.tasks_of(feature), sheet.risks)
     adds = if feature.is_on {
@@ -103,7 +113,66 @@ pub fn Quote.of(sheet: Sheet) -> Quote {
   })
 
   risk_reserve = reserve(terms, tasks, sheet.risks, price.net)
+  prove every cost in risks { cost.adds <= risk_reserve } by {
+    more_work_never_costs_less(
+      price.net - risk_reserve,
+      price.net - cost.adds,
+      terms,
+      tasks,
+      [],
+      tasks,
+      others(sheet.risks, cost.risk),
+    )
+  }
+
   Quote { price, spread: Spread.of(totals), risk_reserve, risks, features }
+}
+
+fn risk_cost(sheet: Sheet, risk: Risk, tasks: [Task], totals: [Days], net: Grosze) -> RiskCost {
+  proved require sheet.risks.has(risk)
+  proved require are_totals(totals, sheet.terms, tasks, sheet.risks),
+    is_price(net, sheet.terms, tasks, sheet.risks)
+  claim result.risk == risk and result.adds >= 0
+  claim is_price(net - result.adds, sheet.terms, tasks, others(sheet.risks, risk))
+
+  terms = sheet.terms
+  lower = minus(totals, Trials.of(terms).extras(risk, tasks))
+  prove are_totals(lower, terms, tasks, others(sheet.risks, risk)) by {
+    prove every trial in 0..terms.trials {
+      lower[trial].units == total(terms.seed, tasks, others(sheet.risks, risk), trial)
+    } by {
+      risk_adds_its_extra(sheet, risk, tasks, trial)
+    }
+  }
+
+  ruled_out = price_of(terms, lower)
+  proof percentile_gives_price(
+    ruled_out.net,
+    ruled_out.effort,
+    lower,
+    terms,
+    tasks,
+    others(sheet.risks, risk),
+  )
+  proof more_work_never_costs_less(
+    ruled_out.net,
+    net,
+    terms,
+    tasks,
+    others(sheet.risks, risk),
+    tasks,
+    sheet.risks,
+  )
+  RiskCost { risk, adds: net - ruled_out.net }
+}
+
+fn ranked(take costs: List<RiskCost>) -> List<RiskCost> {
+  claim is_permutation(result.map(cost => cost.risk), (old costs).map(cost => cost.risk))
+  claim every cost in result { (old costs).has(cost) }
+  claim every at in 1..result.size { result[at - 1].adds >= result[at].adds }
+
+  costs.sort_by(cost => (-cost.adds, cost.risk.name[..]))
+  costs
 }
 
 fn reserve(terms: Terms, tasks: [Task], risks: [Risk], net: Grosze) -> Grosze {

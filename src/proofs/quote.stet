@@ -26,6 +26,66 @@ pub proof fn order_changes_no_price(a: Sheet, b: Sheet) {
   }
 }
 
+// Setting a risk's chance to 0 lowers the net price by just what that risk was said to add.
+pub proof fn ruling_out_a_risk_saves_what_it_adds(sheet: Sheet, ruled_out: Sheet, at: Size) {
+  require at < sheet.risks.size
+  require ruled_out.terms == sheet.terms,
+    ruled_out.tasks == sheet.tasks,
+    ruled_out.features == sheet.features
+  require ruled_out.risks == sheet.risks.with_item_at(at, Risk { ..sheet.risks[at], chance: 0 })
+
+  claim every cost in Quote.of(sheet).risks {
+    if cost.risk == sheet.risks[at] {
+      cost.adds == Quote.of(sheet).price.net - Quote.of(ruled_out).price.net
+    }
+  }
+
+  (terms, tasks, risk) = (sheet.terms, sheet.included_tasks(), sheet.risks[at])
+  prove ruled_out.included_tasks() == tasks
+  prove every trial in 0..terms.trials {
+    total(terms.seed, tasks, others(sheet.risks, risk), trial)
+      == total(terms.seed, tasks, ruled_out.risks, trial)
+  } by {
+    risk_adds_its_extra(sheet, risk, tasks, trial)
+  }
+
+  prove every cost in Quote.of(sheet).risks {
+    if cost.risk == risk {
+      Quote.of(sheet).price.net - cost.adds == Quote.of(ruled_out).price.net
+    }
+  } by {
+    same_work_has_one_price(
+      Quote.of(sheet).price.net - cost.adds,
+      Quote.of(ruled_out).price.net,
+      terms,
+      tasks,
+      others(sheet.risks, risk),
+      tasks,
+      ruled_out.risks,
+    )
+  }
+}
+
+proof fn same_work_has_one_price(
+  net: Int,
+  other_net: Int,
+  terms: Terms,
+  tasks: [Task],
+  risks: [Risk],
+  other_tasks: [Task],
+  other_risks: [Risk],
+) {
+  require is_price(net, terms, tasks, risks), is_price(other_net, terms, other_tasks, other_risks)
+  require every trial in 0..terms.trials {
+    total(terms.seed, tasks, risks, trial) == total(terms.seed, other_tasks, other_risks, trial)
+  }
+
+  claim net == other_net
+
+  more_work_never_costs_less(net, other_net, terms, tasks, risks, other_tasks, other_risks)
+  more_work_never_costs_less(other_net, net, terms, other_tasks, other_risks, tasks, risks)
+}
+
 proof fn percentile_gives_price(
   net: Int,
   effort: Days,
@@ -85,4 +145,24 @@ proof fn price_is_never_negative(net: Int, terms: Terms, tasks: [Task], risks: [
   require is_price(net, terms, tasks, risks)
 
   claim net >= 0
+}
+
+proof fn risk_adds_its_extra(sheet: Sheet, risk: Risk, tasks: [Task], trial: Size) {
+  require sheet.risks.has(risk)
+
+  claim total(sheet.terms.seed, tasks, sheet.risks, trial)
+    == total(sheet.terms.seed, tasks, others(sheet.risks, risk), trial)
+      + extra(sheet.terms.seed, risk, tasks, trial)
+
+  seed = sheet.terms.seed
+  if sheet.risks.find(risk) is some(at) {
+    prove every i, other in sheet.risks { i == at or other != risk }
+    filter_sum(sheet.risks, other => other != risk, other => extra(seed, other, tasks, trial))
+    sum_differs_at(
+      sheet.risks,
+      at,
+      other => extra(seed, other, tasks, trial),
+      other => if other != risk { extra(seed, other, tasks, trial) } else { 0 },
+    )
+  }
 }
