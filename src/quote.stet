@@ -1,9 +1,11 @@
 // The price of a sheet, and what each risk and each feature adds to it.
 part proofs/quote
 
-import ./sheet { DayRate, Days, Feature, Percent, Risk, Sheet, Task, Terms }
+import ./sheet { DayRate, Days, Feature, Percent, Risk, Sheet, Task, Terms, is_wanted }
 import ./spread { Spread, is_percentile }
-import ./trials { Trials, extra, is_rounded_percent, minus, order_changes_no_total, plus, total }
+import ./trials {
+  Trials, drawn, extra, growth, is_rounded_percent, minus, order_changes_no_total, plus, total,
+}
 
 // Hundredths of a złoty. It's this wide so that no sheet's price can overflow.
 pub type Grosze = i128
@@ -59,6 +61,26 @@ spec fn are_totals(totals: [Days], terms: Terms, tasks: [Task], risks: [Risk]) -
 
 spec fn others(risks: [Risk], risk: Risk) -> [Risk] { risks.filter(other => other != risk) }
 
+// The tasks that would be in the price, if this feature were on or off.
+spec fn tasks_if(sheet: Sheet, feature: Feature, is_on: Bool) -> [Task] {
+  sheet.tasks.filter(task => if task.feature == feature.name {
+    is_on
+  } else {
+    is_wanted(task, sheet.features)
+  })
+}
+
+spec fn is_feature_cost(cost: FeatureCost, sheet: Sheet, net: Int) -> Bool {
+  switched = if cost.feature.is_on { net - cost.adds } else { net + cost.adds }
+  cost.adds >= 0
+    and is_price(
+      switched,
+      sheet.terms,
+      tasks_if(sheet, cost.feature, not cost.feature.is_on),
+      sheet.risks,
+    )
+}
+
 pub fn Quote.of(sheet: Sheet) -> Quote {
   claim is_price(result.price.net, sheet.terms, sheet.included_tasks(), sheet.risks)
   claim is_permutation(result.spread.totals, project_totals(sheet))
@@ -89,29 +111,28 @@ pub fn Quote.of(sheet: Sheet) -> Quote {
   claim every cost in result.risks { 0 <= cost.adds <= result.risk_reserve }
   claim every at in 1..result.risks.size { result.risks[at - 1].adds >= result.risks[at].adds }
 
+  // Each feature is listed, with how far the price would move if it alone were switched.
+  claim result.features.map(cost => cost.feature) == sheet.features
+  claim every cost in result.features { is_feature_cost(cost, sheet, result.price.net) }
+
   // Without its reserve, the price is that of the same tasks with no risks.
   claim is_price(result.price.net - result.risk_reserve, sheet.terms, sheet.included_tasks(), [])
   claim 0 <= result.risk_reserve <= result.price.net
 
   terms = sheet.terms
-  trials = Trials.of(terms)
   tasks = sheet.included_tasks()
   totals = project_totals(sheet)
   price = price_of(terms, totals)
   proof percentile_gives_price(price.net, price.effort, totals, terms, tasks, sheet.risks)
 
-  risks = ranked(sheet.risks.map(risk => risk_cost(sheet, risk, tasks, totals, price.net)))
-  features = sheet.features.map(feature => {
-    own = trials.totals(sheet.tasks_of(feature), sheet.risks)
-    adds = if feature.is_on {
-      price.net - price_of(terms, minus(totals, own)).net
-    } else {
-      price_of(terms, plus(totals, own)).net - price.net
-    }
+  unranked = sheet.risks.map(risk => risk_cost(sheet, risk, tasks, totals, price.net))
+  prove unranked.map(cost => cost.risk) == sheet.risks
+  risks = ranked(unranked)
+  prove every feature in sheet.features { tasks_if(sheet, feature, feature.is_on) == tasks } by {
+    feature_is_as_it_stands(sheet, feature)
+  }
 
-    FeatureCost { feature, adds }
-  })
-
+  features = sheet.features.map(feature => feature_cost(sheet, feature, totals, price.net))
   risk_reserve = reserve(terms, tasks, sheet.risks, price.net)
   prove every cost in risks { cost.adds <= risk_reserve } by {
     more_work_never_costs_less(
@@ -173,6 +194,43 @@ fn ranked(take costs: List<RiskCost>) -> List<RiskCost> {
 
   costs.sort_by(cost => (-cost.adds, cost.risk.name[..]))
   costs
+}
+
+fn feature_cost(sheet: Sheet, feature: Feature, totals: [Days], net: Grosze) -> FeatureCost {
+  proved require are_totals(
+    totals,
+    sheet.terms,
+    tasks_if(sheet, feature, feature.is_on),
+    sheet.risks,
+  )
+  proved require is_price(net, sheet.terms, tasks_if(sheet, feature, feature.is_on), sheet.risks)
+  claim result.feature == feature and is_feature_cost(result, sheet, net)
+
+  terms = sheet.terms
+  own = Trials.of(terms).totals(sheet.tasks_of(feature), sheet.risks)
+  moved = if feature.is_on { minus(totals, own) } else { plus(totals, own) }
+  switched = price_of(terms, moved)
+  (off, on) = if feature.is_on { (switched.net, net) } else { (net, switched.net) }
+
+  proof feature_adds_its_tasks(sheet, feature, sheet.tasks_of(feature))
+  proof percentile_gives_price(
+    switched.net,
+    switched.effort,
+    moved,
+    terms,
+    tasks_if(sheet, feature, not feature.is_on),
+    sheet.risks,
+  )
+  proof more_work_never_costs_less(
+    off,
+    on,
+    terms,
+    tasks_if(sheet, feature, false),
+    sheet.risks,
+    tasks_if(sheet, feature, true),
+    sheet.risks,
+  )
+  FeatureCost { feature, adds: on - off }
 }
 
 fn reserve(terms: Terms, tasks: [Task], risks: [Risk], net: Grosze) -> Grosze {

@@ -66,6 +66,46 @@ pub proof fn ruling_out_a_risk_saves_what_it_adds(sheet: Sheet, ruled_out: Sheet
   }
 }
 
+// Switching a feature moves the net price by just what it's said to add, before and afterward.
+pub proof fn switching_a_feature_moves_what_it_adds(off: Sheet, on: Sheet, at: Size) {
+  require at < off.features.size, not off.features[at].is_on
+  require on.terms == off.terms, on.tasks == off.tasks, on.risks == off.risks
+  require on.features == off.features.with_item_at(at, Feature { ..off.features[at], is_on: true })
+
+  claim Quote.of(off).features[at].adds == Quote.of(on).price.net - Quote.of(off).price.net
+  claim Quote.of(on).features[at].adds == Quote.of(on).price.net - Quote.of(off).price.net
+
+  (cheaper, dearer) = (Quote.of(off), Quote.of(on))
+  (fewer, more) = (off.included_tasks(), on.included_tasks())
+  feature_is_as_it_stands(off, off.features[at])
+  feature_is_as_it_stands(on, on.features[at])
+  prove every task in off.tasks {
+    task.feature == off.features[at].name
+      or is_wanted(task, off.features) == is_wanted(task, on.features)
+  }
+
+  prove tasks_if(off, off.features[at], true) == more
+  prove tasks_if(on, on.features[at], false) == fewer
+  same_work_has_one_price(
+    cheaper.price.net + cheaper.features[at].adds,
+    dearer.price.net,
+    on.terms,
+    more,
+    on.risks,
+    more,
+    on.risks,
+  )
+  same_work_has_one_price(
+    dearer.price.net - dearer.features[at].adds,
+    cheaper.price.net,
+    on.terms,
+    fewer,
+    on.risks,
+    fewer,
+    on.risks,
+  )
+}
+
 proof fn same_work_has_one_price(
   net: Int,
   other_net: Int,
@@ -165,4 +205,48 @@ proof fn risk_adds_its_extra(sheet: Sheet, risk: Risk, tasks: [Task], trial: Siz
       other => if other != risk { extra(seed, other, tasks, trial) } else { 0 },
     )
   }
+}
+
+proof fn feature_is_as_it_stands(sheet: Sheet, feature: Feature) {
+  require sheet.features.has(feature)
+
+  claim tasks_if(sheet, feature, feature.is_on)
+    == sheet.tasks.filter(task => is_wanted(task, sheet.features))
+
+  prove every other in sheet.features { other.name != feature.name or other == feature }
+}
+
+proof fn feature_adds_its_tasks(sheet: Sheet, feature: Feature, own: [Task]) {
+  require own == sheet.tasks.filter(task => task.feature == feature.name)
+
+  claim every trial in 0..sheet.terms.trials {
+    total(sheet.terms.seed, tasks_if(sheet, feature, true), sheet.risks, trial)
+      == total(sheet.terms.seed, tasks_if(sheet, feature, false), sheet.risks, trial)
+        + total(sheet.terms.seed, own, sheet.risks, trial)
+  } by {
+    feature_splits_a_trial(sheet, feature, own, trial)
+  }
+}
+
+proof fn feature_splits_a_trial(sheet: Sheet, feature: Feature, own: [Task], trial: Size) {
+  require own == sheet.tasks.filter(task => task.feature == feature.name)
+
+  claim total(sheet.terms.seed, tasks_if(sheet, feature, true), sheet.risks, trial)
+    == total(sheet.terms.seed, tasks_if(sheet, feature, false), sheet.risks, trial)
+      + total(sheet.terms.seed, own, sheet.risks, trial)
+
+  (seed, off, on) =
+    (sheet.terms.seed, tasks_if(sheet, feature, false), tasks_if(sheet, feature, true))
+  feature_splits_a_sum(sheet, feature, task => drawn(seed, task, trial).units)
+  prove every risk in sheet.risks {
+    extra(seed, risk, on, trial) == extra(seed, risk, off, trial) + extra(seed, risk, own, trial)
+  } by {
+    feature_splits_a_sum(sheet, feature, task => growth(seed, risk, task, trial))
+  }
+}
+
+proof fn feature_splits_a_sum(sheet: Sheet, feature: Feature, amount: fn(Task) -> Int) {
+  claim tasks_if(sheet, feature, true).sum(amount)
+    == tasks_if(sheet, feature, false).sum(amount)
+      + sheet.tasks.filter(task => task.feature == feature.name).sum(amount)
 }
