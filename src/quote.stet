@@ -3,9 +3,8 @@ part proofs/quote
 
 import ./sheet { DayRate, Days, Feature, Percent, Risk, Sheet, Task, Terms, is_wanted }
 import ./spread { Spread, is_percentile }
-import ./trials {
-  Trials, drawn, extra, growth, is_rounded_percent, minus, order_changes_no_total, plus, total,
-}
+import ./trials { Trials, is_rounded_percent, minus, order_changes_no_total, plus, total }
+import ./work { Work, pays_for }
 
 // Hundredths of a złoty. It's this wide so that no sheet's price can overflow.
 pub type Grosze = i128
@@ -36,53 +35,9 @@ fn project_totals(sheet: Sheet) -> List<Days> {
   Trials.of(sheet.terms).totals(sheet.included_tasks(), sheet.risks)
 }
 
-// This net price, in grosze, pays for that much effort.
-spec fn pays_for(net: Int, effort: Days, day_rate: DayRate) -> Bool {
-  effort.units * day_rate.units <= net * 100
-}
-
-// The number of trials in which this net price pays for these tasks, under these risks.
-spec fn paid_trials(net: Int, terms: Terms, tasks: [Task], risks: [Risk]) -> Int {
-  range_list(0, terms.trials)
-    .count(trial => total(terms.seed, tasks, risks, trial) * terms.day_rate.units <= net * 100)
-}
-
-// This is the least net price that pays for the work in the chosen share of the trials.
-spec fn is_price(net: Int, terms: Terms, tasks: [Task], risks: [Risk]) -> Bool {
-  100 * paid_trials(net - 1, terms, tasks, risks) < terms.confidence * terms.trials
-    and terms.confidence * terms.trials <= 100 * paid_trials(net, terms, tasks, risks)
-}
-
-spec fn are_totals(totals: [Days], terms: Terms, tasks: [Task], risks: [Risk]) -> Bool {
-  totals.size == terms.trials and every trial in 0..terms.trials {
-    totals[trial].units == total(terms.seed, tasks, risks, trial)
-  }
-}
-
-spec fn others(risks: [Risk], risk: Risk) -> [Risk] { risks.filter(other => other != risk) }
-
-// The tasks that would be in the price, if this feature were on or off.
-spec fn tasks_if(sheet: Sheet, feature: Feature, is_on: Bool) -> [Task] {
-  sheet.tasks.filter(task => if task.feature == feature.name {
-    is_on
-  } else {
-    is_wanted(task, sheet.features)
-  })
-}
-
-spec fn is_feature_cost(cost: FeatureCost, sheet: Sheet, net: Int) -> Bool {
-  switched = if cost.feature.is_on { net - cost.adds } else { net + cost.adds }
-  cost.adds >= 0
-    and is_price(
-      switched,
-      sheet.terms,
-      tasks_if(sheet, cost.feature, not cost.feature.is_on),
-      sheet.risks,
-    )
-}
-
 pub fn Quote.of(sheet: Sheet) -> Quote {
-  claim is_price(result.price.net, sheet.terms, sheet.included_tasks(), sheet.risks)
+  spec whole = Work.of(sheet)
+  claim whole.has_price(result.price.net)
   claim is_permutation(result.spread.totals, project_totals(sheet))
   claim is_percentile(result.price.effort, project_totals(sheet), sheet.terms.confidence)
   claim result.price.net == net_price(result.price.effort, sheet.terms.day_rate)
@@ -100,91 +55,48 @@ pub fn Quote.of(sheet: Sheet) -> Quote {
   // Each risk is listed once. Without what it adds, the price is that under the other risks alone.
   claim is_permutation(result.risks.map(cost => cost.risk), sheet.risks)
   claim every cost in result.risks {
-    is_price(
-      result.price.net - cost.adds,
-      sheet.terms,
-      sheet.included_tasks(),
-      others(sheet.risks, cost.risk),
-    )
+    whole.without(cost.risk).has_price(result.price.net - cost.adds)
   }
 
   claim every cost in result.risks { 0 <= cost.adds <= result.risk_reserve }
   claim every at in 1..result.risks.size { result.risks[at - 1].adds >= result.risks[at].adds }
 
+  // Without its reserve, the price is that of the same tasks with no risks.
+  claim whole.riskless().has_price(result.price.net - result.risk_reserve)
+  claim 0 <= result.risk_reserve <= result.price.net
+
   // Each feature is listed, with how far the price would move if it alone were switched.
   claim result.features.map(cost => cost.feature) == sheet.features
   claim every cost in result.features { is_feature_cost(cost, sheet, result.price.net) }
 
-  // Without its reserve, the price is that of the same tasks with no risks.
-  claim is_price(result.price.net - result.risk_reserve, sheet.terms, sheet.included_tasks(), [])
-  claim 0 <= result.risk_reserve <= result.price.net
-
-  terms = sheet.terms
   tasks = sheet.included_tasks()
   totals = project_totals(sheet)
-  price = price_of(terms, totals)
-  proof percentile_gives_price(price.net, price.effort, totals, terms, tasks, sheet.risks)
-
-  unranked = sheet.risks.map(risk => risk_cost(sheet, risk, tasks, totals, price.net))
-  prove unranked.map(cost => cost.risk) == sheet.risks
-  risks = ranked(unranked)
-  prove every feature in sheet.features { tasks_if(sheet, feature, feature.is_on) == tasks } by {
-    feature_is_as_it_stands(sheet, feature)
-  }
-
+  price = price_of(sheet.terms, totals)
+  prove whole.has_totals(totals) and whole.has_price(price.net)
+  risks = sheet.risks.map(risk => risk_cost(sheet, risk, tasks, totals, price.net))
   features = sheet.features.map(feature => feature_cost(sheet, feature, totals, price.net))
-  risk_reserve = reserve(terms, tasks, sheet.risks, price.net)
+  risk_reserve = reserve(sheet, price.net)
+
+  prove risks.map(cost => cost.risk) == sheet.risks
   prove every cost in risks { cost.adds <= risk_reserve } by {
-    more_work_never_costs_less(
-      price.net - risk_reserve,
-      price.net - cost.adds,
-      terms,
-      tasks,
-      [],
-      tasks,
-      others(sheet.risks, cost.risk),
-    )
+    (least, lower) = (price.net - risk_reserve, price.net - cost.adds)
+    work.more_work_never_costs_less(whole.riskless(), least, whole.without(cost.risk), lower)
   }
 
-  Quote { price, spread: Spread.of(totals), risk_reserve, risks, features }
+  Quote { price, spread: Spread.of(totals), risk_reserve, risks: ranked(risks), features }
 }
 
 fn risk_cost(sheet: Sheet, risk: Risk, tasks: [Task], totals: [Days], net: Grosze) -> RiskCost {
-  proved require sheet.risks.has(risk)
-  proved require are_totals(totals, sheet.terms, tasks, sheet.risks),
-    is_price(net, sheet.terms, tasks, sheet.risks)
-  claim result.risk == risk and result.adds >= 0
-  claim is_price(net - result.adds, sheet.terms, tasks, others(sheet.risks, risk))
+  proved require sheet.risks.has(risk), tasks == Work.of(sheet).tasks
+  proved require Work.of(sheet).has_totals(totals), Work.of(sheet).has_price(net)
+  spec safer = Work.of(sheet).without(risk)
+  claim result.risk == risk and result.adds >= 0 and safer.has_price(net - result.adds)
 
-  terms = sheet.terms
-  lower = minus(totals, Trials.of(terms).extras(risk, tasks))
-  prove are_totals(lower, terms, tasks, others(sheet.risks, risk)) by {
-    prove every trial in 0..terms.trials {
-      lower[trial].units == total(terms.seed, tasks, others(sheet.risks, risk), trial)
-    } by {
-      risk_adds_its_extra(sheet, risk, tasks, trial)
-    }
-  }
-
-  ruled_out = price_of(terms, lower)
-  proof percentile_gives_price(
-    ruled_out.net,
-    ruled_out.effort,
-    lower,
-    terms,
-    tasks,
-    others(sheet.risks, risk),
-  )
-  proof more_work_never_costs_less(
-    ruled_out.net,
-    net,
-    terms,
-    tasks,
-    others(sheet.risks, risk),
-    tasks,
-    sheet.risks,
-  )
-  RiskCost { risk, adds: net - ruled_out.net }
+  lowered = minus(totals, Trials.of(sheet.terms).extras(risk, tasks))
+  prove safer.has_totals(lowered) by { work.risk_adds_its_extra(sheet, risk) }
+  ruled_out = price_of(sheet.terms, lowered).net
+  proof work.more_work_never_costs_less(safer, ruled_out, Work.of(sheet), net)
+  RiskCost { risk, adds: net - ruled_out }
 }
 
 fn ranked(take costs: List<RiskCost>) -> List<RiskCost> {
@@ -196,54 +108,38 @@ fn ranked(take costs: List<RiskCost>) -> List<RiskCost> {
   costs
 }
 
-fn feature_cost(sheet: Sheet, feature: Feature, totals: [Days], net: Grosze) -> FeatureCost {
-  proved require are_totals(
-    totals,
-    sheet.terms,
-    tasks_if(sheet, feature, feature.is_on),
-    sheet.risks,
-  )
-  proved require is_price(net, sheet.terms, tasks_if(sheet, feature, feature.is_on), sheet.risks)
-  claim result.feature == feature and is_feature_cost(result, sheet, net)
+fn reserve(sheet: Sheet, net: Grosze) -> Grosze {
+  proved require Work.of(sheet).has_price(net)
+  claim 0 <= result <= net and Work.of(sheet).riskless().has_price(net - result)
 
-  terms = sheet.terms
-  own = Trials.of(terms).totals(sheet.tasks_of(feature), sheet.risks)
-  moved = if feature.is_on { minus(totals, own) } else { plus(totals, own) }
-  switched = price_of(terms, moved)
-  (off, on) = if feature.is_on { (switched.net, net) } else { (net, switched.net) }
-
-  proof feature_adds_its_tasks(sheet, feature, sheet.tasks_of(feature))
-  proof percentile_gives_price(
-    switched.net,
-    switched.effort,
-    moved,
-    terms,
-    tasks_if(sheet, feature, not feature.is_on),
-    sheet.risks,
-  )
-  proof more_work_never_costs_less(
-    off,
-    on,
-    terms,
-    tasks_if(sheet, feature, false),
-    sheet.risks,
-    tasks_if(sheet, feature, true),
-    sheet.risks,
-  )
-  FeatureCost { feature, adds: on - off }
+  totals = Trials.of(sheet.terms).totals(sheet.included_tasks(), [])
+  prove Work.of(sheet).riskless().has_totals(totals)
+  riskless = price_of(sheet.terms, totals).net
+  proof work.more_work_never_costs_less(Work.of(sheet).riskless(), riskless, Work.of(sheet), net)
+  net - riskless
 }
 
-fn reserve(terms: Terms, tasks: [Task], risks: [Risk], net: Grosze) -> Grosze {
-  proved require is_price(net, terms, tasks, risks)
-  claim is_price(net - result, terms, tasks, [])
-  claim 0 <= result <= net
+spec fn is_feature_cost(cost: FeatureCost, sheet: Sheet, net: Int) -> Bool {
+  moved = if cost.feature.is_on { net - cost.adds } else { net + cost.adds }
+  cost.adds >= 0 and Work.switched(sheet, cost.feature, not cost.feature.is_on).has_price(moved)
+}
 
-  totals = Trials.of(terms).totals(tasks, [])
-  riskless = price_of(terms, totals)
-  proof percentile_gives_price(riskless.net, riskless.effort, totals, terms, tasks, [])
-  proof more_work_never_costs_less(riskless.net, net, terms, tasks, [], tasks, risks)
-  proof price_is_never_negative(riskless.net, terms, tasks, [])
-  net - riskless.net
+fn feature_cost(sheet: Sheet, feature: Feature, totals: [Days], net: Grosze) -> FeatureCost {
+  proved require sheet.features.has(feature)
+  proved require Work.of(sheet).has_totals(totals), Work.of(sheet).has_price(net)
+  claim result.feature == feature and is_feature_cost(result, sheet, net)
+
+  proof work.feature_left_alone(sheet, feature)
+  proof work.feature_adds_its_tasks(sheet, feature)
+  own = Trials.of(sheet.terms).totals(sheet.tasks_of(feature), sheet.risks)
+  moved = if feature.is_on { minus(totals, own) } else { plus(totals, own) }
+  prove Work.switched(sheet, feature, not feature.is_on).has_totals(moved)
+  switched = price_of(sheet.terms, moved).net
+  (off, on) = if feature.is_on { (switched, net) } else { (net, switched) }
+
+  spec less = Work.switched(sheet, feature, false)
+  proof work.more_work_never_costs_less(less, off, Work.switched(sheet, feature, true), on)
+  FeatureCost { feature, adds: on - off }
 }
 
 // The price of a project whose trials came to these totals.
@@ -252,6 +148,11 @@ fn price_of(terms: Terms, totals: [Days]) -> Price {
   claim is_percentile(result.effort, totals, terms.confidence)
   claim 100 * totals.count(needed => pays_for(result.net, needed, terms.day_rate))
     >= terms.confidence * totals.size
+  claim every priced: Work {
+    if priced.terms == terms and priced.has_totals(totals) { priced.has_price(result.net) }
+  } by {
+    work.percentile_gives_price(priced, totals, result.effort, result.net)
+  }
 
   effort = Spread.of(totals).effort_at(terms.confidence)
   net = net_price(effort, terms.day_rate)

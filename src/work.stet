@@ -1,0 +1,156 @@
+// What it means for some work to have a price. The claims on a quote are stated in these terms, and
+// none of this is built into the program.
+import ./sheet { DayRate, Days, Feature, Risk, Sheet, Task, Terms, is_wanted }
+import ./spread { is_percentile }
+import ./trials { drawn, extra, growth, total }
+
+// Some tasks to pay for, and the risks that may strike them.
+pub spec data Work { terms: Terms, tasks: List<Task>, risks: List<Risk> }
+
+pub spec fn Work.of(sheet: Sheet) -> Work {
+  tasks = sheet.tasks.filter(task => is_wanted(task, sheet.features))
+  Work { terms: sheet.terms, tasks, risks: sheet.risks }
+}
+
+// The sheet's work if this feature were on or off, and the others stayed as they are.
+pub spec fn Work.switched(sheet: Sheet, feature: Feature, is_on: Bool) -> Work {
+  tasks = sheet.tasks.filter(task => {
+    if task.feature == feature.name { is_on } else { is_wanted(task, sheet.features) }
+  })
+
+  Work { ..Work.of(sheet), tasks }
+}
+
+pub spec fn Work.without(self, risk: Risk) -> Work {
+  Work { ..self, risks: @risks.filter(other => other != risk) }
+}
+
+pub spec fn Work.riskless(self) -> Work { Work { ..self, risks: [] } }
+
+// In hundredths of a day.
+pub spec fn Work.effort(self, trial: Size) -> Int { total(@terms.seed, @tasks, @risks, trial) }
+
+pub spec fn Work.has_totals(self, totals: [Days]) -> Bool {
+  totals.size == @terms.trials
+    and every trial in 0..@terms.trials { totals[trial].units == @effort(trial) }
+}
+
+// This net price, in grosze, pays for that much effort.
+pub spec fn pays_for(net: Int, effort: Days, day_rate: DayRate) -> Bool {
+  effort.units * day_rate.units <= net * 100
+}
+
+spec fn Work.paid_trials(self, net: Int) -> Int {
+  range_list(0, @terms.trials).count(trial => @effort(trial) * @terms.day_rate.units <= net * 100)
+}
+
+// This is the least net price that pays for all of the work in the chosen share of the trials.
+pub spec fn Work.has_price(self, net: Int) -> Bool {
+  claim if result { net >= 0 }
+
+  100 * @paid_trials(net - 1) < @terms.confidence * @terms.trials <= 100 * @paid_trials(net)
+}
+
+pub proof fn percentile_gives_price(work: Work, totals: [Days], effort: Days, net: Int) {
+  require work.has_totals(totals), is_percentile(effort, totals, work.terms.confidence)
+  require pays_for(net, effort, work.terms.day_rate)
+  require not pays_for(net - 1, effort, work.terms.day_rate)
+
+  claim work.has_price(net)
+
+  rate = work.terms.day_rate
+  counts_paid_trials(work, totals, net)
+  counts_paid_trials(work, totals, net - 1)
+  prove totals.count(needed => needed <= effort)
+    <= totals.count(needed => pays_for(net, needed, rate))
+  prove totals.count(needed => pays_for(net - 1, needed, rate))
+    <= totals.count(needed => needed < effort)
+}
+
+proof fn counts_paid_trials(work: Work, totals: [Days], net: Int) {
+  require work.has_totals(totals)
+
+  claim work.paid_trials(net) == totals.count(needed => pays_for(net, needed, work.terms.day_rate))
+
+  rate = work.terms.day_rate
+  prove every n in 0..=totals.size {
+    range_list(0, n).count(trial => work.effort(trial) * rate.units <= net * 100)
+      == totals[..n].count(needed => pays_for(net, needed, rate))
+  }
+}
+
+pub proof fn more_work_never_costs_less(less: Work, low: Int, more: Work, high: Int) {
+  require less.terms == more.terms, less.has_price(low), more.has_price(high)
+  require every trial in 0..less.terms.trials { less.effort(trial) <= more.effort(trial) }
+
+  claim low <= high
+
+  prove if high < low { more.paid_trials(high) <= less.paid_trials(low - 1) }
+}
+
+pub proof fn same_effort_has_one_price(work: Work, net: Int, other: Work, other_net: Int) {
+  require work.terms == other.terms, work.has_price(net), other.has_price(other_net)
+  require every trial in 0..work.terms.trials { work.effort(trial) == other.effort(trial) }
+
+  claim net == other_net
+
+  more_work_never_costs_less(work, net, other, other_net)
+  more_work_never_costs_less(other, other_net, work, net)
+}
+
+pub proof fn risk_adds_its_extra(sheet: Sheet, risk: Risk) {
+  require sheet.risks.has(risk)
+
+  spec work = Work.of(sheet)
+  claim every trial: Size {
+    work.effort(trial)
+      == work.without(risk).effort(trial) + extra(sheet.terms.seed, risk, work.tasks, trial)
+  } by {
+    risk_is_summed_once(sheet, risk, each => extra(sheet.terms.seed, each, work.tasks, trial))
+  }
+}
+
+proof fn risk_is_summed_once(sheet: Sheet, risk: Risk, amount: fn(Risk) -> Int) {
+  require sheet.risks.has(risk)
+
+  claim sheet.risks.sum(amount)
+    == sheet.risks.filter(other => other != risk).sum(amount) + amount(risk)
+
+  if sheet.risks.find(risk) is some(at) {
+    prove every i, other in sheet.risks { i == at or other != risk }
+    filter_sum(sheet.risks, other => other != risk, amount)
+    sum_differs_at(sheet.risks, at, amount, other => if other != risk { amount(other) } else { 0 })
+  }
+}
+
+pub proof fn feature_left_alone(sheet: Sheet, feature: Feature) {
+  require sheet.features.has(feature)
+
+  claim Work.switched(sheet, feature, feature.is_on) == Work.of(sheet)
+
+  prove every other in sheet.features { other.name != feature.name or other == feature }
+}
+
+pub proof fn feature_adds_its_tasks(sheet: Sheet, feature: Feature) {
+  spec seed = sheet.terms.seed
+  spec own = sheet.tasks.filter(task => task.feature == feature.name)
+  spec off = Work.switched(sheet, feature, false)
+  spec on = Work.switched(sheet, feature, true)
+  claim every trial: Size {
+    on.effort(trial) == off.effort(trial) + total(seed, own, sheet.risks, trial)
+  } by {
+    feature_splits_a_sum(sheet, feature, task => drawn(seed, task, trial).units)
+    prove every risk in sheet.risks {
+      extra(seed, risk, on.tasks, trial)
+        == extra(seed, risk, off.tasks, trial) + extra(seed, risk, own, trial)
+    } by {
+      feature_splits_a_sum(sheet, feature, task => growth(seed, risk, task, trial))
+    }
+  }
+}
+
+proof fn feature_splits_a_sum(sheet: Sheet, feature: Feature, amount: fn(Task) -> Int) {
+  claim Work.switched(sheet, feature, true).tasks.sum(amount)
+    == Work.switched(sheet, feature, false).tasks.sum(amount)
+      + sheet.tasks.filter(task => task.feature == feature.name).sum(amount)
+}
