@@ -9,10 +9,15 @@ pub fn days(effort: Days) -> Text { in_polish(effort.text().without_trailing_zer
 // This keeps both decimal places, so that a column of totals lines up.
 pub fn total_days(effort: Days) -> Text { in_polish(effort.text()) }
 
-pub fn money(amount: Grosze) -> Text { "{zloty(amount)} zł" }
+pub fn money(amount: Grosze) -> Text {
+  proved require amount >= 0
+
+  "{zloty(amount)} zł"
+}
 
 pub fn zloty(amount: Grosze) -> Text {
   require amount >= 0
+  proved require amount >= 0  // So no sheet can make the screen or the export panic here.
 
   in_polish("{amount / 100}.{Int(amount % 100).zero_pad(2)}")
 }

@@ -9,26 +9,30 @@ import ./work { Work, pays_for }
 // Hundredths of a złoty. It's this wide so that no sheet's price can overflow.
 pub type Grosze = i128
 
-pub data Price { effort: Days, net: Grosze, vat: Grosze }
+pub type Price { pub readonly effort: Days, pub readonly net: Grosze, pub readonly vat: Grosze }
+  claim @net >= 0 and @vat >= 0
 
 pub fn Price.gross(self) -> Grosze { @net + @vat }
 
 // How far the net price would fall if this risk alone were ruled out.
-pub data RiskCost { risk: Risk, adds: Grosze }
+pub type RiskCost { pub readonly risk: Risk, pub readonly adds: Grosze }
+  claim @adds >= 0
 
 // The net price with this feature on, less the price with it off. The others stay as they are.
-pub data FeatureCost { feature: Feature, adds: Grosze }
+pub type FeatureCost { pub readonly feature: Feature, pub readonly adds: Grosze }
+  claim @adds >= 0
 
-pub data Quote {
-  price: Price,
-  spread: Spread,
+pub type Quote {
+  pub readonly price: Price,
+  pub readonly spread: Spread,
   // What all the risks add together. Percentiles don't add up, so this isn't the sum of `risks`.
-  risk_reserve: Grosze,
+  pub readonly risk_reserve: Grosze,
   // The most expensive comes first.
-  risks: List<RiskCost>,
+  pub readonly risks: List<RiskCost>,
   // These are in the sheet's order.
-  features: List<FeatureCost>,
+  pub readonly features: List<FeatureCost>,
 }
+  claim 0 <= @risk_reserve <= @price.net
 
 // The whole project's effort in each trial.
 fn project_totals(sheet: Sheet) -> List<Days> {
@@ -58,12 +62,11 @@ pub fn Quote.of(sheet: Sheet) -> Quote {
     whole.without(cost.risk).has_price(result.price.net - cost.adds)
   }
 
-  claim every cost in result.risks { 0 <= cost.adds <= result.risk_reserve }
+  claim every cost in result.risks { cost.adds <= result.risk_reserve }
   claim every at in 1..result.risks.size { result.risks[at - 1].adds >= result.risks[at].adds }
 
   // Without its reserve, the price is that of the same tasks with no risks.
   claim whole.riskless().has_price(result.price.net - result.risk_reserve)
-  claim 0 <= result.risk_reserve <= result.price.net
 
   // Each feature is listed, with how far the price would move if it alone were switched.
   claim result.features.map(cost => cost.feature) == sheet.features
@@ -78,9 +81,13 @@ pub fn Quote.of(sheet: Sheet) -> Quote {
   risk_reserve = reserve(sheet, price.net)
 
   prove risks.map(cost => cost.risk) == sheet.risks
+  prove every cost in risks { whole.without(cost.risk).has_price(price.net - cost.adds) }
   prove every cost in risks { cost.adds <= risk_reserve } by {
-    (least, lower) = (price.net - risk_reserve, price.net - cost.adds)
-    work.more_work_never_costs_less(whole.riskless(), least, whole.without(cost.risk), lower)
+    work.risks_never_lower_a_price(
+      whole.without(cost.risk),
+      price.net - cost.adds,
+      price.net - risk_reserve,
+    )
   }
 
   Quote { price, spread: Spread.of(totals), risk_reserve, risks: ranked(risks), features }
@@ -90,7 +97,7 @@ fn risk_cost(sheet: Sheet, risk: Risk, tasks: [Task], totals: [Days], net: Grosz
   proved require sheet.risks.has(risk), tasks == Work.of(sheet).tasks
   proved require Work.of(sheet).has_totals(totals), Work.of(sheet).has_price(net)
   spec safer = Work.of(sheet).without(risk)
-  claim result.risk == risk and result.adds >= 0 and safer.has_price(net - result.adds)
+  claim result.risk == risk and safer.has_price(net - result.adds)
 
   lowered = minus(totals, Trials.of(sheet.terms).extras(risk, tasks))
   prove safer.has_totals(lowered) by { work.risk_adds_its_extra(sheet, risk) }
@@ -115,13 +122,13 @@ fn reserve(sheet: Sheet, net: Grosze) -> Grosze {
   totals = Trials.of(sheet.terms).totals(sheet.included_tasks(), [])
   prove Work.of(sheet).riskless().has_totals(totals)
   riskless = price_of(sheet.terms, totals).net
-  proof work.more_work_never_costs_less(Work.of(sheet).riskless(), riskless, Work.of(sheet), net)
+  proof work.risks_never_lower_a_price(Work.of(sheet), net, riskless)
   net - riskless
 }
 
 spec fn is_feature_cost(cost: FeatureCost, sheet: Sheet, net: Int) -> Bool {
   moved = if cost.feature.is_on { net - cost.adds } else { net + cost.adds }
-  cost.adds >= 0 and Work.switched(sheet, cost.feature, not cost.feature.is_on).has_price(moved)
+  Work.switched(sheet, cost.feature, not cost.feature.is_on).has_price(moved)
 }
 
 fn feature_cost(sheet: Sheet, feature: Feature, totals: [Days], net: Grosze) -> FeatureCost {
@@ -145,6 +152,7 @@ fn feature_cost(sheet: Sheet, feature: Feature, totals: [Days], net: Grosze) -> 
 // The price of a project whose trials came to these totals.
 fn price_of(terms: Terms, totals: [Days]) -> Price {
   require totals.size > 0
+  proved require every needed in totals { needed >= 0 }
   claim is_percentile(result.effort, totals, terms.confidence)
   claim 100 * totals.count(needed => pays_for(result.net, needed, terms.day_rate))
     >= terms.confidence * totals.size

@@ -98,6 +98,14 @@ pub proof fn same_effort_has_one_price(work: Work, net: Int, other: Work, other_
   more_work_never_costs_less(other, other_net, work, net)
 }
 
+pub proof fn risks_never_lower_a_price(work: Work, net: Int, riskless: Int) {
+  require work.has_price(net), work.riskless().has_price(riskless)
+
+  claim riskless <= net
+
+  more_work_never_costs_less(work.riskless(), riskless, work, net)
+}
+
 pub proof fn risk_adds_its_extra(sheet: Sheet, risk: Risk) {
   require sheet.risks.has(risk)
 
