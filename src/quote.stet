@@ -126,9 +126,12 @@ fn reserve(sheet: Sheet, net: Grosze) -> Grosze {
   net - riskless
 }
 
+spec fn price_if_switched(cost: FeatureCost, net: Int) -> Int {
+  if cost.feature.is_on { net - cost.adds } else { net + cost.adds }
+}
+
 spec fn is_feature_cost(cost: FeatureCost, sheet: Sheet, net: Int) -> Bool {
-  moved = if cost.feature.is_on { net - cost.adds } else { net + cost.adds }
-  Work.switched(sheet, cost.feature, not cost.feature.is_on).has_price(moved)
+  Work.switched(sheet, cost.feature, not cost.feature.is_on).has_price(price_if_switched(cost, net))
 }
 
 fn feature_cost(sheet: Sheet, feature: Feature, totals: [Days], net: Grosze) -> FeatureCost {

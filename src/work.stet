@@ -2,7 +2,7 @@
 // none of this is built into the program.
 import ./sheet { DayRate, Days, Feature, Risk, Sheet, Task, Terms, is_wanted }
 import ./spread { is_percentile }
-import ./trials { drawn, extra, growth, total }
+import ./trials { drawn, extra, growth, order_changes_no_total, total }
 
 // Some tasks to pay for, and the risks that may strike them.
 pub spec data Work { terms: Terms, tasks: List<Task>, risks: List<Risk> }
@@ -96,6 +96,33 @@ pub proof fn same_effort_has_one_price(work: Work, net: Int, other: Work, other_
 
   more_work_never_costs_less(work, net, other, other_net)
   more_work_never_costs_less(other, other_net, work, net)
+}
+
+pub proof fn any_order_has_one_price(work: Work, net: Int, other: Work, other_net: Int) {
+  require work.terms == other.terms, work.has_price(net), other.has_price(other_net)
+  require is_permutation(work.tasks, other.tasks), is_permutation(work.risks, other.risks)
+
+  claim net == other_net
+
+  prove every trial in 0..work.terms.trials { work.effort(trial) == other.effort(trial) } by {
+    order_changes_no_total(work.terms.seed, work.tasks, other.tasks, work.risks, other.risks, trial)
+  }
+
+  same_effort_has_one_price(work, net, other, other_net)
+}
+
+pub proof fn reordered_sheet(a: Sheet, b: Sheet) {
+  require is_permutation(a.tasks, b.tasks), is_permutation(a.features, b.features)
+
+  claim is_permutation(Work.of(a).tasks, Work.of(b).tasks)
+  claim every feature: Feature {
+    is_permutation(
+      Work.switched(a, feature, not feature.is_on).tasks,
+      Work.switched(b, feature, not feature.is_on).tasks,
+    )
+  }
+
+  prove every task: Task { is_wanted(task, a.features) == is_wanted(task, b.features) }
 }
 
 pub proof fn risks_never_lower_a_price(work: Work, net: Int, riskless: Int) {

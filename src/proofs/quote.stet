@@ -26,6 +26,61 @@ pub proof fn order_changes_no_price(a: Sheet, b: Sheet) {
   }
 }
 
+// Nor does row order change what any risk or feature adds, or what the risks add together.
+pub proof fn order_changes_no_amount(a: Sheet, b: Sheet) {
+  require a.terms == b.terms
+  require is_permutation(a.tasks, b.tasks), is_permutation(a.risks, b.risks)
+  require is_permutation(a.features, b.features)
+
+  claim have_same_amounts(Quote.of(a), Quote.of(b))
+
+  (first, second) = (Work.of(a), Work.of(b))
+  work.reordered_sheet(a, b)
+  if Quote.of(a) returns one and Quote.of(b) returns other {
+    net = one.price.net
+    work.any_order_has_one_price(first, net, second, other.price.net)
+    work.any_order_has_one_price(
+      first.riskless(),
+      net - one.risk_reserve,
+      second.riskless(),
+      net - other.risk_reserve,
+    )
+
+    prove every x in one.risks {
+      every y in other.risks {
+        if x.risk == y.risk { x.adds == y.adds }
+      }
+    } by {
+      permutation_filter(a.risks, b.risks, risk => risk != x.risk)
+      work.any_order_has_one_price(
+        first.without(x.risk),
+        net - x.adds,
+        second.without(x.risk),
+        net - y.adds,
+      )
+    }
+
+    prove every x in one.features {
+      every y in other.features {
+        if x.feature == y.feature { x.adds == y.adds }
+      }
+    } by {
+      work.any_order_has_one_price(
+        Work.switched(a, x.feature, not x.feature.is_on),
+        price_if_switched(x, net),
+        Work.switched(b, x.feature, not x.feature.is_on),
+        price_if_switched(y, net),
+      )
+    }
+  }
+}
+
+spec fn have_same_amounts(one: Quote, other: Quote) -> Bool {
+  one.risk_reserve == other.risk_reserve
+    and one.risks.all(x => other.risks.all(y => x.risk != y.risk or x.adds == y.adds))
+    and one.features.all(x => other.features.all(y => x.feature != y.feature or x.adds == y.adds))
+}
+
 // Setting a risk's chance to 0 lowers the net price by just what that risk was said to add.
 pub proof fn ruling_out_a_risk_saves_what_it_adds(sheet: Sheet, ruled_out: Sheet, at: Size) {
   require at < sheet.risks.size
