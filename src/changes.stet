@@ -150,7 +150,7 @@ spec fn with_risk_renamed(task: Task, former: Name, new: Name) -> Task {
   Task { ..task, risks: task.risks.map(mark => if mark == former { new } else { mark }) }
 }
 
-spec fn unmarked(task: Task, risk: Name) -> Task {
+pub spec fn unmarked(task: Task, risk: Name) -> Task {
   Task { ..task, risks: task.risks.filter(mark => mark != risk) }
 }
 

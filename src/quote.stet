@@ -1,6 +1,7 @@
 // The price of a sheet, and what each risk and each feature adds to it.
 part proofs/quote
 
+import ./changes { changed }
 import ./sheet { DayRate, Days, Feature, Percent, Risk, Sheet, Task, Terms, is_wanted }
 import ./spread { Spread, is_percentile }
 import ./trials { Trials, is_rounded_percent, minus, order_changes_no_total, plus, total }

@@ -1,4 +1,3 @@
-import ./changes { changed }
 import ./samples { SheetPlan, portal, shuffled, task }
 import ./sheet { Task }
 

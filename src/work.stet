@@ -1,5 +1,6 @@
 // What it means for some work to have a price. The claims on a quote are stated in these terms, and
 // none of this is built into the program.
+import ./changes { unmarked }
 import ./sheet { DayRate, Days, Feature, Risk, Sheet, Task, Terms, is_wanted }
 import ./spread { is_percentile }
 import ./trials { drawn, extra, growth, order_changes_no_total, total }
@@ -155,6 +156,52 @@ proof fn risk_is_summed_once(sheet: Sheet, risk: Risk, amount: fn(Risk) -> Int) 
     prove every i, other in sheet.risks { i == at or other != risk }
     filter_sum(sheet.risks, other => other != risk, amount)
     sum_differs_at(sheet.risks, at, amount, other => if other != risk { amount(other) } else { 0 })
+  }
+}
+
+pub proof fn deleting_a_risk_spares_the_others(sheet: Sheet, deleted: Sheet, at: Size) {
+  require at < sheet.risks.size, deleted.risks == sheet.risks.without(at)
+  require deleted.tasks == sheet.tasks.map(task => unmarked(task, sheet.risks[at].name))
+  require deleted.terms == sheet.terms, deleted.features == sheet.features
+
+  spec seed = sheet.terms.seed
+  spec before = Work.of(sheet)
+  spec after = Work.of(deleted)
+  claim every trial: Size {
+    after.effort(trial) == before.without(sheet.risks[at]).effort(trial)
+  } by {
+    same_amounts_have_one_sum(sheet, deleted, task => drawn(seed, task, trial).units)
+    prove every risk in deleted.risks {
+      extra(seed, risk, after.tasks, trial) == extra(seed, risk, before.tasks, trial)
+    } by {
+      other_risks_have_other_names(sheet, at)
+      prove risk.name != sheet.risks[at].name
+      same_amounts_have_one_sum(sheet, deleted, task => growth(seed, risk, task, trial))
+    }
+  }
+
+  risk_adds_its_extra(sheet, sheet.risks[at])
+}
+
+proof fn other_risks_have_other_names(sheet: Sheet, at: Size) {
+  require at < sheet.risks.size
+
+  claim every other in sheet.risks.without(at) { other.name != sheet.risks[at].name }
+
+  prove every i, other in sheet.risks { i == at or other.name != sheet.risks[at].name }
+}
+
+proof fn same_amounts_have_one_sum(a: Sheet, b: Sheet, amount: fn(Task) -> Int) {
+  require a.features == b.features, a.tasks.size == b.tasks.size
+  require every at, task in a.tasks {
+    task.feature == b.tasks[at].feature and amount(task) == amount(b.tasks[at])
+  }
+
+  claim Work.of(a).tasks.sum(amount) == Work.of(b).tasks.sum(amount)
+
+  prove every n in 0..=a.tasks.size {
+    a.tasks[..n].filter(task => is_wanted(task, a.features)).sum(amount)
+      == b.tasks[..n].filter(task => is_wanted(task, b.features)).sum(amount)
   }
 }
 

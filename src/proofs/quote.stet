@@ -109,6 +109,30 @@ pub proof fn ruling_out_a_risk_saves_what_it_adds(sheet: Sheet, ruled_out: Sheet
   }
 }
 
+// So does deleting it.
+pub proof fn deleting_a_risk_saves_what_it_adds(sheet: Sheet, deleted: Sheet, at: Size) {
+  require at < sheet.risks.size
+  require changed(sheet, :remove(:risk, at)) returns after and after == deleted
+
+  claim every cost in Quote.of(sheet).risks {
+    if cost.risk == sheet.risks[at] {
+      cost.adds == Quote.of(sheet).price.net - Quote.of(deleted).price.net
+    }
+  }
+
+  risk = sheet.risks[at]
+  (safer, left) = (Work.of(sheet).without(risk), Work.of(deleted))
+  work.risk_adds_its_extra(sheet, risk)
+  work.deleting_a_risk_spares_the_others(sheet, deleted, at)
+  if Quote.of(sheet) returns quote and Quote.of(deleted) returns lower {
+    prove every cost in quote.risks {
+      if cost.risk == risk { quote.price.net - cost.adds == lower.price.net }
+    } by {
+      work.same_effort_has_one_price(safer, quote.price.net - cost.adds, left, lower.price.net)
+    }
+  }
+}
+
 // Switching a feature moves the net price by just what it's said to add, before and afterward.
 pub proof fn switching_a_feature_moves_what_it_adds(off: Sheet, on: Sheet, at: Size) {
   require at < off.features.size, not off.features[at].is_on
