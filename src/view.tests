@@ -1,6 +1,6 @@
-import ./driver { Driver, down, quick_portal }
-import ./samples { portal }
-import ./sheet { Sheet }
+import ./driver { Driver, color_letters, down, quick_portal }
+import ./samples { portal, task }
+import ./sheet { Risk, Sheet, Terms }
 
 fn has_row(screen: Str, cells: [Str]) -> Bool {
   screen.lines().any(line => cells.all(cell => line.contains(cell)))
@@ -51,6 +51,19 @@ test "+ and - choose the confidence, from 1% to 99%" {
   expect driver.press("++-").contains("Net price at 81%")
   expect driver.press("+".repeat(19)).contains("from 1% to 99%")
   expect driver.app.book.sheet.terms.confidence == 99
+}
+
+test "the histogram's colors follow the confidence, as the quoted effort does" {
+  // The risk doubles the effort in about a fifth of the trials, so there are two bars.
+  risk = Risk { name: "Late", chance: 20, impact: 100 }
+  terms = Terms { confidence: 75, trials: 1000 }
+  var driver = Driver.new(Sheet.of(terms, [task("A", 10, 10, 10, ["Late"])], [risk], []))
+  (presses, effort, bars) = each((0, "10,00 days", "YR"), (10, "20,00 days", "GY"))
+
+  frame = driver.frame_after("+".repeat(presses))
+  axis = frame.text().lines().find_where(line => line.contains("▲")) else panic("there's an axis")
+  expect color_letters(frame.runs()[axis - 1]).replace(" ", "").replace(".", "") == bars
+  expect has_row(frame.text(), ["Effort at", effort])
 }
 
 test "moving a task takes the selection along, and leaves the price alone" {
