@@ -8,6 +8,8 @@ pub type SheetFile {
   snapshot: Snapshot,
   // A save that failed may still have reached the file.
   in_doubt: Sheet? = none,
+  // If it did, a power cut could undo it, so the sheet has to be written again.
+  is_synced: Bool = true,
 }
 
 // A missing file is an empty sheet. It's created at the first change.
@@ -19,21 +21,36 @@ pub fn SheetFile.open(path: Path) -> SheetFile {
 
 pub fn SheetFile.exists(self) -> Bool { @snapshot.bytes is not none }
 
-pub fn SheetFile.holds(self, sheet: Sheet) -> Bool { @in_doubt is none and @saved == sheet }
+pub fn SheetFile.holds(self, sheet: Sheet) -> Bool {
+  @in_doubt is none and @is_synced and @saved == sheet
+}
 
 // Fails with `changed` if the file isn't as this program left it.
 pub fn SheetFile.save(edit self, path: Path, sheet: Sheet) {
+  claim if succeeds { @holds(sheet) }
+
+  // A sheet only comes to count as saved by a write of it that succeeds.
+  claim if @holds(sheet) and not (old @is_synced and old @saved == sheet) {
+    any Snapshot.replace_if_unchanged(_, written, bytes, _) returned _ {
+      written == path and bytes == sheet.to_json()
+    }
+  }
+
   if @in_doubt is some(attempted) {
-    if file_changes.snapshot(path).bytes == attempted.to_json().into_bytes() { @record(attempted) }
+    if file_changes.snapshot(path).bytes == attempted.to_json().into_bytes() {
+      @record(attempted, is_synced: false)
+    }
+
     @in_doubt = none
   }
 
   if @holds(sheet) { return }
   @in_doubt = sheet
   @snapshot.replace_if_unchanged(path, sheet.to_json())
-  @record(sheet)
+  @record(sheet, is_synced: true)
 }
 
-fn SheetFile.record(edit self, sheet: Sheet) {
-  self = SheetFile { saved: sheet, snapshot: Snapshot { bytes: sheet.to_json().into_bytes() } }
+fn SheetFile.record(edit self, sheet: Sheet, is_synced: Bool) {
+  snapshot = Snapshot { bytes: sheet.to_json().into_bytes() }
+  self = SheetFile { saved: sheet, snapshot, is_synced }
 }

@@ -55,3 +55,41 @@ test "a power cut leaves the old sheet or the new one" {
   Disk.restart(each(0..10))
   expect on_disk() == version(11) or (on_disk() == version(10) and not file.holds(version(11)))
 }
+
+test "a save that succeeds after a failed one survives a power cut" {
+  var file = saved_once()
+  Fs.syncs_before_failure = each(0..3)
+  file.save("sheet.json", version(11)) catch _ {}
+
+  Fs.syncs_before_failure = none
+  next = version(each(10, 11, 12))
+  file.save("sheet.json", next)
+  Disk.restart(each(0..10))
+  expect on_disk() == next
+}
+
+test "a save doesn't succeed just by being tried again, while syncs still fail" {
+  var file = saved_once()
+  Fs.syncs_before_failure = 1
+  expect file.save("sheet.json", version(11)) fails _
+  next = version(each(10, 11, 12))
+  for _ in 0..3 {
+    expect file.save("sheet.json", next) fails _
+    expect not file.holds(next)
+  }
+}
+
+test "after two failed saves, a sheet only counts as saved if it's on the disk" {
+  var file = saved_once()
+  Fs.syncs_before_failure = each(0..2)
+  expect file.save("sheet.json", version(11)) fails _
+  Fs.syncs_before_failure = each(0..2)
+  expect file.save("sheet.json", version(12)) fails _
+
+  Fs.syncs_before_failure = none
+  next = version(each(10, 11, 12))
+  file.save("sheet.json", next)
+  expect on_disk() == next
+  Disk.restart(0)
+  expect on_disk() == next
+}
