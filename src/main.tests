@@ -129,3 +129,10 @@ test "x exports to a file that's named after the sheet, or by --quote" {
   Stdin.after(1s, "+x+q")
   expect main() == 0 and Fs.files[exported].contains("Confidence is 81%")
 }
+
+test "an export doesn't take the place of a sheet that isn't saved yet" {
+  run_as_written()
+  Env.arguments = ["new.json", "--quote", each("new.json", "./new.json")]
+  Stdin.after(1s, each("x+q", "+xq"))
+  expect main() == 0 and open("new.json").saved.terms.confidence == 81
+}

@@ -8,7 +8,7 @@ pub fn export_if_asked(edit app: App, quote_path: Path, sheet_path: Path) {
   request = app.export_request.take() else return
   document = export.document(app.book.sheet)
   {
-    if io.is_same_file(quote_path, sheet_path) {
+    if is_the_sheet(quote_path, sheet_path) {
       app.notice = "Not exported: the quote would replace the sheet itself."
     } else if request is :keeping_old and holds_other_text(quote_path, document) {
       app.dialog = :replace_quote("{quote_path.display()}")
@@ -19,6 +19,11 @@ pub fn export_if_asked(edit app: App, quote_path: Path, sheet_path: Path) {
   } catch e {
     app.notice = "Not exported: {e}"
   }
+}
+
+// A new sheet has no file yet, and then only `is_within` can tell.
+fn is_the_sheet(path: Path, sheet_path: Path) -> Bool {
+  io.is_same_file(path, sheet_path) or io.is_within(path, sheet_path)
 }
 
 fn holds_other_text(path: Path, document: Str) -> Bool {
