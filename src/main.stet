@@ -15,6 +15,9 @@ import ./sheet
 import ./sheet_file { SheetFile }
 import ./view
 
+// Only a save or an export changes a file, and each of those has claims of its own.
+claim never uses files except [files.read, SheetFile.save, quote_file.export_if_asked]
+
 // Turns the estimates in SHEET into a fixed price. Changes are saved there as they're made.
 data Options {
   sheet: cli.File,

@@ -5,6 +5,20 @@ import ./export
 
 // The quote that's already in the file may have been sent, so the user is asked before it's lost.
 pub fn export_if_asked(edit app: App, quote_path: Path, sheet_path: Path) {
+  claim never uses files except [files.read, io.save]
+
+  // What's written is the quote of the sheet as it stands, and it doesn't go in the sheet's file.
+  claim before io.save(path, text, _) {
+    path == quote_path
+      and text == export.document(old app.book.sheet)
+      and io.is_same_file(quote_path, sheet_path) returned false
+      and io.is_within(quote_path, sheet_path) returned false
+  }
+
+  claim before io.save(_, _, _) {
+    old app.export_request == :replacing_old or holds_other_text(path: quote_path) returned false
+  }
+
   request = app.export_request.take() else return
   document = export.document(app.book.sheet)
   {

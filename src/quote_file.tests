@@ -39,3 +39,12 @@ test "the quote never replaces the sheet" {
   expect press(edit driver, "x", "./sheet.json").contains("Not exported")
   expect Fs.files["sheet.json"] == "the sheet"
 }
+
+test "only y replaces a file that holds something else" {
+  run_as_written()
+  var driver = Driver.new(quick_portal())
+  Fs.files["quote.txt"] = copy "sent on Monday".bytes
+  expect press(edit driver, "x").contains("Replace")
+  _ = press(edit driver, each("\r", " ", "x", "n", "\x1b", "ny"))
+  expect Fs.files["quote.txt"] == "sent on Monday"
+}

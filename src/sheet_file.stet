@@ -27,6 +27,7 @@ pub fn SheetFile.holds(self, sheet: Sheet) -> Bool {
 
 // Fails with `changed` if the file isn't as this program left it.
 pub fn SheetFile.save(edit self, path: Path, sheet: Sheet) {
+  claim never uses files except [files.read, Snapshot.replace_if_unchanged]
   claim if succeeds { @holds(sheet) }
 
   // A sheet only comes to count as saved by a write of it that succeeds.
