@@ -5,6 +5,8 @@ import ./sheet { Risk, Task }
 
 const clear = "\x15"
 const escape = "\x1b"
+const left = "\x1b[D"
+const right = "\x1b[C"
 
 test "a sheet is entered from nothing" {
   var driver = Driver.new(Sheet.empty())
@@ -44,6 +46,24 @@ test "Enter edits the selected row, and Esc leaves it as it was" {
   expect driver.app.dialog is none and driver.app.book.sheet == quick_portal()
   driver.press("\r\t\t\t0\r")
   expect driver.app.book.sheet.tasks[1] == task("Accounts and sign-in", 4, 6, 100)
+}
+
+test "a task's form sets its feature and its marks, and nothing else" {
+  (arrows, feature) = each((right, "KSeF invoices"), (left, "Mobile app"))
+  var driver = Driver.new(quick_portal()), tasks = copy quick_portal().tasks
+  driver.press("\r\t\t\t\t{arrows}\t \t\t \r")
+  tasks[0].feature = feature
+  tasks[0].risks = ["Dirty data"]
+  expect driver.app.book.sheet.tasks == tasks
+}
+
+// A form knows its row by position, so if rows moved meanwhile, it would overwrite another.
+test "no key changes the sheet behind an open form" {
+  var driver = Driver.new(quick_portal())
+  driver.press("d\r\t\t\t\t")
+  before = driver.app.book.sheet
+  driver.press(each("u", "d", "]", "1", "+"))
+  expect driver.app.book.sheet == before and driver.app.dialog is some(:form(_))
 }
 
 test "the selection follows a risk that drops in the ranking" {

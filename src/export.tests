@@ -12,3 +12,38 @@ test "row order changes no byte of the export" (plan: SheetPlan, order: Int) {
 test "an empty sheet exports" {
   expect document(Sheet.empty()).contains("TASKS IN THE PRICE\nNone.")
 }
+
+// The rows of one of the document's tables, sorted, with one space between words.
+fn rows_under(exported: Str, title: Str) -> List<Text> {
+  // A title follows a blank line, unlike a project that has the same name.
+  (_, some(rest)) = exported.cut_text("\n\n{title}\n") else panic("the document has that section")
+  (listed, _) = rest.cut_text("\n\n")
+  listed.lines()[1..].map(line => line.words().list().join(" ")).sorted()
+}
+
+fn row_of(task: Task) -> Text {
+  estimates = "{days(task.days.low)} {days(task.days.likely)} {days(task.days.high)}"
+  marks = if task.risks.is_empty() { "-" } else { task.risks.sorted().join(", ") }
+  "{task.name} {estimates} {task.feature else "-"} {marks}"
+}
+
+test "each row is exported once, in its own table and with its own figures" (plan: SheetPlan) {
+  sheet = plan.sheet()
+  quote = Quote.of(sheet)
+  exported = document(sheet)
+  unpaid = sheet.features.filter(feature => not feature.is_on).flat_map(off => sheet.tasks_of(off))
+  paid = sheet.tasks.filter(task => not unpaid.has(task))
+  expect rows_under(exported, "TASKS IN THE PRICE") == paid.map(row_of).sorted()
+  expect rows_under(exported, "TASKS NOT IN THE PRICE") == unpaid.map(row_of).sorted()
+
+  risks = quote.risks.map(cost => {
+    "{cost.risk.name} {cost.risk.chance}% +{cost.risk.impact}% {money(cost.adds)}"
+  })
+
+  features = quote.features.map(cost => {
+    "{cost.feature.name} {if cost.feature.is_on { "yes" } else { "no" }} {money(cost.adds)}"
+  })
+
+  expect rows_under(exported, "SHARED RISKS") == risks.sorted()
+  expect rows_under(exported, "OPTIONAL FEATURES") == features.sorted()
+}
