@@ -147,7 +147,6 @@ pub proof fn strikes_by_its_chance(chance: Percent, first: u64) {
 
   claim range_list(0, 100).count(step => strikes(chance, u64(first + step))) == chance
 
-  count_same(range_list(0, 100), step => strikes(chance, u64(first + step)), step => step < chance)
   prove every n in 0..=100 {
     range_list(0, n).count(step => step < chance) == min(n, chance)
   }

@@ -60,6 +60,8 @@ pub proof fn percentile_gives_price(work: Work, totals: [Days], effort: Days, ne
   claim work.has_price(net)
 
   rate = work.terms.day_rate
+
+  // The price pays for each trial up to that effort, and a grosz less only for those below it.
   counts_paid_trials(work, totals, net)
   counts_paid_trials(work, totals, net - 1)
   prove totals.count(needed => needed <= effort)
@@ -72,12 +74,6 @@ proof fn counts_paid_trials(work: Work, totals: [Days], net: Int) {
   require work.has_totals(totals)
 
   claim work.paid_trials(net) == totals.count(needed => pays_for(net, needed, work.terms.day_rate))
-
-  rate = work.terms.day_rate
-  prove every n in 0..=totals.size {
-    range_list(0, n).count(trial => work.effort(trial) * rate.units <= net * 100)
-      == totals[..n].count(needed => pays_for(net, needed, rate))
-  }
 }
 
 pub proof fn more_work_never_costs_less(less: Work, low: Int, more: Work, high: Int) {
@@ -122,8 +118,6 @@ pub proof fn reordered_sheet(a: Sheet, b: Sheet) {
       Work.switched(b, feature, not feature.is_on).tasks,
     )
   }
-
-  prove every task: Task { is_wanted(task, a.features) == is_wanted(task, b.features) }
 }
 
 pub proof fn risks_never_lower_a_price(work: Work, net: Int, riskless: Int) {
@@ -154,7 +148,6 @@ proof fn risk_is_summed_once(sheet: Sheet, risk: Risk, amount: fn(Risk) -> Int) 
 
   if sheet.risks.find(risk) is some(at) {
     prove every i, other in sheet.risks { i == at or other != risk }
-    filter_sum(sheet.risks, other => other != risk, amount)
     sum_differs_at(sheet.risks, at, amount, other => if other != risk { amount(other) } else { 0 })
   }
 }
@@ -187,8 +180,6 @@ proof fn other_risks_have_other_names(sheet: Sheet, at: Size) {
   require at < sheet.risks.size
 
   claim every other in sheet.risks.without(at) { other.name != sheet.risks[at].name }
-
-  prove every i, other in sheet.risks { i == at or other.name != sheet.risks[at].name }
 }
 
 proof fn same_amounts_have_one_sum(a: Sheet, b: Sheet, amount: fn(Task) -> Int) {
@@ -198,11 +189,6 @@ proof fn same_amounts_have_one_sum(a: Sheet, b: Sheet, amount: fn(Task) -> Int) 
   }
 
   claim Work.of(a).tasks.sum(amount) == Work.of(b).tasks.sum(amount)
-
-  prove every n in 0..=a.tasks.size {
-    a.tasks[..n].filter(task => is_wanted(task, a.features)).sum(amount)
-      == b.tasks[..n].filter(task => is_wanted(task, b.features)).sum(amount)
-  }
 }
 
 pub proof fn feature_left_alone(sheet: Sheet, feature: Feature) {

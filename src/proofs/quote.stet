@@ -122,7 +122,6 @@ pub proof fn deleting_a_risk_saves_what_it_adds(sheet: Sheet, deleted: Sheet, at
 
   risk = sheet.risks[at]
   (safer, left) = (Work.of(sheet).without(risk), Work.of(deleted))
-  work.risk_adds_its_extra(sheet, risk)
   work.deleting_a_risk_spares_the_others(sheet, deleted, at)
   if Quote.of(sheet) returns quote and Quote.of(deleted) returns lower {
     prove every cost in quote.risks {
@@ -144,6 +143,8 @@ pub proof fn switching_a_feature_moves_what_it_adds(off: Sheet, on: Sheet, at: S
 
   (low, high) = (Quote.of(off).price.net, Quote.of(on).price.net)
   (less, more) = (Work.of(off), Work.of(on))
+
+  // Each sheet's work, with this feature switched, is the other's work as it stands.
   work.feature_left_alone(off, off.features[at])
   work.feature_left_alone(on, on.features[at])
   prove every task in off.tasks {
