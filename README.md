@@ -40,19 +40,24 @@ It's laid out for 80 by 24 or larger. Changes are saved as you make them.
 | t | Set the project's name, day rate, VAT, confidence, trials and seed |
 | x, u, ?, q | Export, undo, list the keys, quit |
 
-## What's proved
-- With the same terms and seed, reordering the tasks, risks and features changes no trial's total, nor the quoted effort, net price or VAT.
-- A trial's total is its tasks' efforts, each between its low and high, plus the growth of every task that's marked with a risk that struck. A risk never strikes only some of its tasks.
-- The quoted effort is the least that's enough for the whole project in the chosen share of the trials. The net price is the least that pays for that effort, so it pays for at least that share.
-- After any change or undo, the quote that's kept for the screen is that of the current sheet.
+## What's proved, and where each proof stops
+These hold for every sheet. They're about calls that finish, and don't show that the program never panics or runs out of memory.
 
-## What's only tested
-- That efforts follow the triangular distribution, and that risks strike as often and as hard as the sheet says. test/model.py compares the program with an independent simulation.
-- That just the tasks of a feature that's off are left out, and that what a feature or a risk "adds" is exactly how far the price moves with and without it.
-- That row order changes none of those amounts, and no byte of the export.
-- The amount of VAT, the histogram, and how figures are typed, shown and exported.
-- Saving and exporting, including a full disk, a power cut and several leads saving at once.
+| Subject | Proved | Only tested |
+|-|-|-|
+| The sheet | No two rows of a table share a name, and a task's feature and risks exist, with no risk listed twice. Any rows that meet this are accepted. | Which spellings count as one name, and reading and writing the JSON. |
+| Tasks in the price | They're just the tasks with no feature, or with one that's on. | Which tasks the screen dims, and where the export lists them. |
+| A trial | Its total is its tasks' efforts, each between its low and high, plus the growth of every task that's marked with a risk that struck. So a risk never strikes only some of its tasks. A growth is the risk's impact on that task's effort, to the nearest hundredth. A risk with a 30% chance strikes on 30 of each 100 values that its roll can have. | That rolls are even and independent, so that risks do strike that often, and that efforts follow the triangular distribution. test/model.py compares the program with an independent simulation. |
+| The price | The quoted effort is the least that's enough for the whole project in the chosen share of the trials. The net price is the least that pays for that share. VAT is its percentage of the net price, to the nearest grosz, and the gross price is their sum. | The histogram: its counts, its bars, and that its colors part at the quoted effort. |
+| What a row adds | Switching a feature, deleting a risk or setting its chance to 0 moves the net price by exactly what that row is said to add. The risks' share of the price is what it would lose with no risks, and no one risk adds more than that. Each risk and feature has one amount, and the dearest risk comes first. No amount of money that's shown or exported is negative. | That each figure is written correctly and beside its own row, and that a chosen risk lights up just its own tasks. |
+| Row order | With the same terms and seed, reordering the tasks, risks and features changes no trial's total, nor the effort, the price, the VAT or anything that a row adds. | That it changes no byte of the export, and that the order of one task's marks doesn't matter. |
+| A change | It alters only its own rows or the terms, except that tasks follow a renamed risk or feature, and lose the mark of a deleted risk. It's refused just when the sheet wouldn't be valid, and then nothing changes. | That each key and form asks for the right change, to the chosen row. src/app.tests compares the keys with a plain model. |
+| Undo | Each undo gives back the sheet as it was before the latest change, as far as the start of the session. After any change or undo, the quote that's kept for the screen is that of the current sheet. | That u undoes once, and that the screen draws that quote. |
+| Files | Only a save or an export changes a file. A changed sheet counts as saved only once a write of it has succeeded. An export writes the current sheet's quote, after a check that the file isn't the sheet's. Unless it's told to replace the file, it also checks for other text there. | That those checks are right, and that only y tells it to. Saving in time and at exit, a full disk, a failed sync, a power cut, and several leads saving at once. |
 
-That names are distinct, and that a task's risks and feature exist, is checked at every load and change.
+## What's checked as it runs
+- The ranges of numbers, that low ≤ likely ≤ high, and the rules of a valid sheet, at every load and change.
+- That a change is about a row that exists.
+- That nobody else has changed the sheet's file, just before each save. Another program, such as an editor, could still write between that check and the save. The same goes for an export's checks.
 
 [NOTES.md](NOTES.md) has the open questions and the smaller rules.
