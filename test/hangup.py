@@ -1,0 +1,39 @@
+#!/usr/bin/env python3
+"""Hangs up on the built program while it's busy with keys that were typed ahead, and checks that a
+change that it had already made is in the sheet's file."""
+import fcntl
+import json
+import os
+import pty
+import signal
+import struct
+import subprocess
+import termios
+import time
+
+signal.alarm(50)
+
+tasks = [{"name": f"task {n}", "days": {"low": 1, "likely": 2, "high": 9}} for n in range(2000)]
+with open("large.json", "w") as file:
+    json.dump({"tasks": tasks}, file)
+
+keyboard, terminal = pty.openpty()
+fcntl.ioctl(terminal, termios.TIOCSWINSZ, struct.pack("4H", 24, 80, 0, 0))
+program = subprocess.Popen([os.environ["PROGRAM"], "large.json"], stdin=terminal, stdout=terminal)
+os.close(terminal)
+
+screen = b""
+while b"Gross" not in screen:
+    screen += os.read(keyboard, 4096)
+
+# The export shows that the deletion is done. The other keys outlast the time to stop.
+os.write(keyboard, b"dx" + b"+-" * 500)
+while not os.path.exists("large.quote.txt"):
+    time.sleep(0.05)
+program.send_signal(signal.SIGHUP)
+os.close(keyboard)
+program.wait()
+
+with open("large.json") as file:
+    saved = json.load(file)["tasks"]
+assert [task["name"] for task in saved] == [task["name"] for task in tasks[1:]], len(saved)
