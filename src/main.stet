@@ -48,6 +48,9 @@ fn open(path: Path) -> SheetFile {
 
 // A save that fails is tried again for as long as there's something to save.
 fn autosave(path: Path, edit state: State) {
+  // Before the next key is read, the sheet is in its file, or else there's a warning to show.
+  claim state.file.holds(state.app.book.sheet) or state.app.save_problem is not none
+
   if state.file.holds(state.app.book.sheet) {
     state.app.save_problem = none
   } else if ui.every("save", save_interval) {
