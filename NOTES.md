@@ -26,7 +26,7 @@
 - "Adds" is for changing one row alone, at the chosen confidence, so those amounts don't sum. A risk that's too rare to reach that confidence may add little or nothing, however hard it hits.
 - Risks are listed by cost, and numbered by their place in the sheet.
 - Every change runs all the trials again, and the screen waits for them. At 10 000 trials that's under 0.1 s for 100 tasks, and about 1 s for 1 000.
-- A change is saved within a quarter of a second, and at exit. A missing file is created at the first change. A file that isn't a valid sheet is refused and left alone.
-- If a save fails, or somebody else has changed the file, the screen says NOT SAVED. A save whose sync fails has failed too, and is written again. If the sheet is still unsaved at exit, it's printed as JSON and the exit code is 1.
+- A change is saved as soon as its trials have run, before the next key is handled. A missing file is created at the first change. A file that isn't a valid sheet is refused and left alone.
+- If a save fails, or somebody else has changed the file, the screen says NOT SAVED, and the save is tried again four times a second, and at exit. A save whose sync fails has failed too, and is written again. If the sheet is still unsaved at exit, it's printed as JSON and the exit code is 1.
 - Undo goes back to the start of the session.
 - An export goes to the working folder unless `--quote` names a file. It asks before it replaces a different file, and never replaces the sheet, or takes the name of one that has no file yet.

@@ -29,7 +29,7 @@ Options is cli.Cli { sheet as "SHEET" }
 
 // How long the program has to finish after a signal such as SIGTERM.
 const time_to_stop = 5s
-const save_interval = 250ms
+const retry_interval = 250ms
 
 type Failure { message: LogLine }
 type State { app: App, file: SheetFile }
@@ -46,16 +46,15 @@ fn open(path: Path) -> SheetFile {
   }
 }
 
-// A save that fails is tried again for as long as there's something to save.
+// A change is saved at once, since no timer fires while keys are waiting. A save that fails is
+// tried again for as long as there's something to save.
 fn autosave(path: Path, edit state: State) {
   // Before the next key is read, the sheet is in its file, or else there's a warning to show.
   claim state.file.holds(state.app.book.sheet) or state.app.save_problem is not none
 
-  if state.file.holds(state.app.book.sheet) {
-    state.app.save_problem = none
-  } else if ui.every("save", save_interval) {
-    state.file.save(path, state.app.book.sheet) catch e { state.app.save_problem = "{e}" }
-  }
+  if state.app.save_problem is not none and not ui.every("retry", retry_interval) { return }
+  state.app.save_problem = none
+  state.file.save(path, state.app.book.sheet) catch e { state.app.save_problem = "{e}" }
 }
 
 fn run_on_screen(path: Path, quote_path: Path, file: SheetFile) -> ui.Ending {
