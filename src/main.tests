@@ -1,4 +1,5 @@
 // These tests run the real main on a fake terminal. Time is simulated, so waiting takes no time.
+import file_details
 import sockets { FakeSignals }
 import system { FakeDisk, FakeEnv, FakeLog, FakeStdin, FakeStdout }
 import tasks
@@ -134,5 +135,13 @@ test "an export doesn't take the place of a sheet that isn't saved yet" {
   run_as_written()
   Env.arguments = ["new.json", "--quote", each("new.json", "./new.json")]
   Stdin.after(1s, each("x+q", "+xq"))
+  expect main() == 0 and open("new.json").saved.terms.confidence == 81
+}
+
+test "an export doesn't take the file that a new sheet is linked to" {
+  run_as_written()
+  file_details.make_symlink("offer", "new.json")
+  Env.arguments = ["new.json", "--quote", "offer"]
+  Stdin.after(1s, "x+q")
   expect main() == 0 and open("new.json").saved.terms.confidence == 81
 }
