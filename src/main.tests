@@ -131,17 +131,31 @@ test "x exports to a file that's named after the sheet, or by --quote" {
   expect main() == 0 and Fs.files[exported].contains("Confidence is 81%")
 }
 
-test "an export doesn't take the place of a sheet that isn't saved yet" {
-  run_as_written()
-  Env.arguments = ["new.json", "--quote", each("new.json", "./new.json")]
-  Stdin.after(1s, each("x+q", "+xq"))
-  expect main() == 0 and open("new.json").saved.terms.confidence == 81
+type Alias = same_name | dotted | quote_links | sheet_links | both_link | other_case
+
+// Returns another name for the file that new.json will have.
+fn make_alias(alias: Alias) -> Text {
+  match alias {
+    :same_name => return "new.json"
+    :dotted => return "./new.json"
+    :other_case => {
+      Fs.ignores_case = true
+      return "NEW.json"
+    }
+    :quote_links => file_details.make_symlink("new.json", "offer")
+    :sheet_links => file_details.make_symlink("offer", "new.json")
+    :both_link => {
+      file_details.make_symlink("shared.json", "offer")
+      file_details.make_symlink("shared.json", "new.json")
+    }
+  }
+
+  "offer"
 }
 
-test "an export doesn't take the file that a new sheet is linked to" {
+test "an export doesn't take a new sheet's file by any name, before or after its first save" {
   run_as_written()
-  file_details.make_symlink("offer", "new.json")
-  Env.arguments = ["new.json", "--quote", "offer"]
-  Stdin.after(1s, "x+q")
+  Env.arguments = ["new.json", "--quote", make_alias(each(Alias.all))]
+  Stdin.after(1s, each("x+q", "+xq", "+xyq"))
   expect main() == 0 and open("new.json").saved.terms.confidence == 81
 }
