@@ -64,7 +64,7 @@ fn run_on_screen(path: Path, quote_path: Path, file: SheetFile) -> ui.Ending {
     (ended, received) = terminal.full_screen(time_to_stop, screen => with ScreenIo = screen.io() {
       ui.run(edit state, (edit draft, edit provider) => with ui.View = edit provider {
         view.show(edit draft.app)
-        quote_file.export_if_asked(edit draft.app, quote_path, path)
+        quote_file.export_if_asked(edit draft.app, quote_path, path, not draft.file.exists())
         autosave(path, edit draft)
       })
     })

@@ -4,13 +4,14 @@ import ./app { App }
 import ./export
 
 // The quote that's already in the file may have been sent, so the user is asked before it's lost.
-pub fn export_if_asked(edit app: App, quote_path: Path, sheet_path: Path) {
+pub fn export_if_asked(edit app: App, quote_path: Path, sheet_path: Path, is_sheet_new: Bool) {
   claim never uses files except [files.read, io.save]
 
   // What's written is the quote of the sheet as it stands, and it doesn't go in the sheet's file.
   claim before io.save(path, text, _) {
     path == quote_path
       and text == export.document(old app.book.sheet)
+      and not is_sheet_new
       and io.is_same_file(quote_path, sheet_path) returned false
       and io.is_within(quote_path, sheet_path) returned false
   }
@@ -22,7 +23,10 @@ pub fn export_if_asked(edit app: App, quote_path: Path, sheet_path: Path) {
   request = app.export_request.take() else return
   document = export.document(app.book.sheet)
   {
-    if is_the_sheet(quote_path, sheet_path) {
+    if is_sheet_new {
+      // Until it has a file, there's no telling which other paths will lead to that.
+      app.notice = "Not exported: nothing has been saved in this new sheet yet."
+    } else if is_the_sheet(quote_path, sheet_path) {
       app.notice = "Not exported: the quote would replace the sheet itself."
     } else if request is :keeping_old and holds_other_text(quote_path, document) {
       app.dialog = :replace_quote("{quote_path.display()}")
@@ -35,7 +39,7 @@ pub fn export_if_asked(edit app: App, quote_path: Path, sheet_path: Path) {
   }
 }
 
-// A new sheet has no file yet, and then only `is_within` can tell.
+// If the sheet's file has been deleted meanwhile, only `is_within` can tell.
 fn is_the_sheet(path: Path, sheet_path: Path) -> Bool {
   io.is_same_file(path, sheet_path) or io.is_within(path, sheet_path)
 }

@@ -8,7 +8,7 @@ expect default_name("v1.2") == "v1.2.quote.txt"
 
 fn press(edit driver: Driver, keys: Str, quote_path: Path = "quote.txt") -> Text {
   driver.press(keys)
-  export_if_asked(edit driver.app, quote_path, "sheet.json")
+  export_if_asked(edit driver.app, quote_path, "sheet.json", is_sheet_new: false)
   driver.press("")
 }
 
@@ -38,6 +38,12 @@ test "the quote never replaces the sheet" {
   Fs.files["sheet.json"] = copy "the sheet".bytes
   expect press(edit driver, "x", "./sheet.json").contains("Not exported")
   expect Fs.files["sheet.json"] == "the sheet"
+}
+
+test "the quote doesn't take the name of a sheet whose file has been deleted" {
+  var driver = Driver.new(quick_portal())
+  expect press(edit driver, "x", "./sheet.json").contains("Not exported")
+  expect not Fs.files.has("sheet.json")
 }
 
 test "only y replaces a file that holds something else" {
