@@ -1,30 +1,18 @@
 #!/usr/bin/env python3
 """Hangs up on the built program while it's busy with keys that were typed ahead, and checks that a
 change that it had already made is in the sheet's file."""
-import fcntl
 import json
 import os
-import pty
 import signal
-import struct
-import subprocess
-import termios
 import time
 
-signal.alarm(50)
+import terminal
 
 tasks = [{"name": f"task {n}", "days": {"low": 1, "likely": 2, "high": 9}} for n in range(2000)]
 with open("large.json", "w") as file:
     json.dump({"tasks": tasks}, file)
 
-keyboard, terminal = pty.openpty()
-fcntl.ioctl(terminal, termios.TIOCSWINSZ, struct.pack("4H", 24, 80, 0, 0))
-program = subprocess.Popen([os.environ["PROGRAM"], "large.json"], stdin=terminal, stdout=terminal)
-os.close(terminal)
-
-screen = b""
-while b"Gross" not in screen:
-    screen += os.read(keyboard, 4096)
+program, keyboard = terminal.start("large.json")
 
 # The export shows that the deletion is done. The other keys outlast the time to stop.
 os.write(keyboard, b"dx" + b"+-" * 500)
