@@ -24,3 +24,8 @@ with open("shop.quote.txt", "rb") as file:
     quote = file.read()
 assert "22 500,00 zł".encode() in quote, quote
 assert quote == subprocess.check_output([terminal.PROGRAM, SHEET, "--print"])
+
+# Reading a pipe or a terminal, to see what it holds, would wait for ever.
+os.mkfifo("pipe")
+for target in "pipe", "/dev/stdout":
+    terminal.run("xq", SHEET, "--quote", target)
