@@ -29,4 +29,4 @@
 - A change is saved as soon as its trials have run, before the next key is handled. A missing file is created at the first change. A file that isn't a valid sheet is refused and left alone.
 - If a save fails, or somebody else has changed the file, the screen says NOT SAVED, and the save is tried again four times a second, and at exit. A save whose sync fails has failed too, and is written again. If the sheet is still unsaved at exit, it's printed as JSON and the exit code is 1.
 - Undo goes back to the start of the session.
-- An export goes to the working folder unless `--quote` names a file. It asks before it replaces a different file, and never replaces the sheet. A new sheet can't be exported until its first change is saved.
+- An export goes to the working folder unless `--quote` names a file, which can't be a pipe or a device. It asks before it replaces a different file, and never replaces the sheet. A new sheet can't be exported until its first change is saved.

@@ -1,4 +1,5 @@
 // Exports the quote to a file.
+import file_details
 import io
 import ./app { App }
 import ./export
@@ -45,7 +46,11 @@ fn is_the_sheet(path: Path, sheet_path: Path) -> Bool {
 }
 
 fn holds_other_text(path: Path, document: Str) -> Bool {
-  contents = io.read(path) catch io.Error { reason: :missing, .. } { return false }
+  contents = file_details.open_regular_file(path)
+      .read_all() catch io.Error { reason: :missing, .. } {
+    return false
+  }
+
   contents != document
 }
 
