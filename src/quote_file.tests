@@ -1,5 +1,7 @@
 import system { FakeDisk }
+import tasks
 import ./driver { Driver, quick_portal }
+import ./sheet { Sheet, Terms }
 
 with Fs, Disk, FileInfo, FileControl = FakeDisk.new()
 
@@ -53,4 +55,16 @@ test "only y replaces a file that holds something else" {
   expect press(edit driver, "x").contains("Replace")
   _ = press(edit driver, each("\r", " ", "x", "n", "\x1b", "ny"))
   expect Fs.files["quote.txt"] == "sent on Monday"
+}
+
+test "of several leads who export to one new file at once, none replaces another's quote" {
+  run_as_written()
+  exported = tasks.map([11, 12, 13], seed => {
+    var app = App.new(Sheet.of(Terms { seed, trials: 1 }, [], [], []))
+    app.export_request = :keeping_old
+    export_if_asked(edit app, "quote.txt", "sheet.json", is_sheet_new: false)
+    if app.notice.starts_with("Exported") { export.document(app.book.sheet) } else { "" }
+  })
+
+  expect exported.filter(document => document != "") == [io.read_text("quote.txt")]
 }
