@@ -1,4 +1,5 @@
 // Exports the quote to a file.
+import file_changes { Snapshot }
 import file_details
 import io
 import ./app { App }
@@ -6,10 +7,10 @@ import ./export
 
 // The quote that's already in the file may have been sent, so the user is asked before it's lost.
 pub fn export_if_asked(edit app: App, quote_path: Path, sheet_path: Path, is_sheet_new: Bool) {
-  claim never uses files except [files.read, io.save]
+  claim never uses files except [files.read, Snapshot.replace_if_unchanged]
 
   // What's written is the quote of the sheet as it stands, and it doesn't go in the sheet's file.
-  claim before io.save(path, text, _) {
+  claim before Snapshot.replace_if_unchanged(_, path, text, _) {
     path == quote_path
       and text == export.document(old app.book.sheet)
       and not is_sheet_new
@@ -17,22 +18,31 @@ pub fn export_if_asked(edit app: App, quote_path: Path, sheet_path: Path, is_she
       and io.is_within(quote_path, sheet_path) returned false
   }
 
-  claim before io.save(_, _, _) {
-    old app.export_request == :replacing_old or holds_other_text(path: quote_path) returned false
+  // Unless the user has agreed, it only writes where there's no file, or one with the same text.
+  claim before Snapshot.replace_if_unchanged(replaced, _, text, _) {
+    old app.export_request == :replacing_old or (replaced.bytes else text) == text
   }
 
   request = app.export_request.take() else return
+
+  // Until the sheet has a file, there's no telling which other paths will lead to that.
+  if is_sheet_new {
+    app.notice = "Not exported: nothing has been saved in this new sheet yet."
+    return
+  }
+
   document = export.document(app.book.sheet)
   {
-    if is_sheet_new {
-      // Until it has a file, there's no telling which other paths will lead to that.
-      app.notice = "Not exported: nothing has been saved in this new sheet yet."
-    } else if is_the_sheet(quote_path, sheet_path) {
+    if is_the_sheet(quote_path, sheet_path) {
       app.notice = "Not exported: the quote would replace the sheet itself."
-    } else if request is :keeping_old and holds_other_text(quote_path, document) {
+      return
+    }
+
+    found = snapshot(quote_path)
+    if request is :keeping_old and found.bytes is some(contents) and contents != document {
       app.dialog = :replace_quote("{quote_path.display()}")
     } else {
-      io.save(quote_path, document)
+      found.replace_if_unchanged(quote_path, document)
       app.notice = "Exported to {quote_path.display()}."
     }
   } catch e {
@@ -45,13 +55,13 @@ fn is_the_sheet(path: Path, sheet_path: Path) -> Bool {
   io.is_same_file(path, sheet_path) or io.is_within(path, sheet_path)
 }
 
-fn holds_other_text(path: Path, document: Str) -> Bool {
-  contents = file_details.open_regular_file(path)
-      .read_all() catch io.Error { reason: :missing, .. } {
-    return false
+// Unlike `file_changes.snapshot`, this refuses a pipe or a terminal, whose end might never come.
+fn snapshot(path: Path) -> Snapshot {
+  file = file_details.open_regular_file(path) catch io.Error { reason: :missing, .. } {
+    return Snapshot { bytes: none }
   }
 
-  contents != document
+  Snapshot { bytes: file.read_all() }
 }
 
 // For "plans/portal.json", this is "portal.quote.txt".
