@@ -28,10 +28,11 @@ def make_sheet(task_count, risk_count, feature_count, trials):
     return {"terms": {"trials": trials}, "tasks": tasks, "risks": risks, "features": features}
 
 
-def quote_of(sheet):
+def quote_of(sheet, timeout=None):
     with open("sheet.json", "w") as file:
         json.dump(sheet, file)
-    return subprocess.check_output([os.environ["PROGRAM"], "sheet.json", "--print"]).decode()
+    command = [os.environ["PROGRAM"], "sheet.json", "--print"]
+    return subprocess.check_output(command, timeout=timeout).decode()
 
 
 def one_trial(sheet):
@@ -63,3 +64,6 @@ quote = quote_of(sheet)
 for rows in "tasks", "risks", "features":
     rng.shuffle(sheet[rows])
 assert quote_of(sheet) == quote
+
+# Each risk here touches few of the features, so this is little more work than its tasks are.
+quote_of(make_sheet(1000, 1000, 1000, trials=10_000), timeout=30)
