@@ -65,7 +65,8 @@ pub fn Trials.totals(self, tasks: [Task], risks: [Risk]) -> List<Days> {
       totals[trial].units == total(@seed, tasks, risks[..at], trial)
     }
 
-    totals = plus(totals, @extras(risk, tasks))
+    // This runs for each feature's own tasks too, and most risks touch none of those.
+    if tasks.any(task => task.risks.has(risk.name)) { totals = plus(totals, @extras(risk, tasks)) }
   }
 
   totals
