@@ -47,3 +47,23 @@ test "each row is exported once, in its own table and with its own figures" (pla
   expect rows_under(exported, "SHARED RISKS") == risks.sorted()
   expect rows_under(exported, "OPTIONAL FEATURES") == features.sorted()
 }
+
+test "the export states the sheet's own terms and price" (plan: SheetPlan) {
+  sheet = plan.sheet()
+  terms = sheet.terms
+  quote = Quote.of(sheet)
+  exported = document(sheet)
+  lines = exported.lines()
+  expect lines[1] == terms.project
+  expect lines[3..6].map(line => line.words().list().join(" ")) == [
+    "Net price {money(quote.price.net)}",
+    "VAT {terms.vat}% {money(quote.price.vat)}",
+    "Gross price {money(quote.price.net + quote.price.vat)}",
+  ]
+
+  effort = total_days(quote.price.effort)
+  expect exported.contains("pays for {effort} person-days at {money(terms.day_rate.units)} net")
+  expect exported.contains("Confidence is {terms.confidence}%")
+  expect exported.contains("Trials: {terms.trials}. Seed: {terms.seed}.")
+  expect exported.contains("the risks add {money(quote.risk_reserve)} net")
+}

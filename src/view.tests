@@ -1,5 +1,6 @@
 import ./driver { Driver, color_letters, down, quick_portal }
-import ./samples { portal, task }
+import ./quote { Quote }
+import ./samples { SheetPlan, portal, task }
 import ./sheet { Risk, Sheet, Terms }
 
 fn has_row(screen: Str, cells: [Str]) -> Bool {
@@ -84,4 +85,18 @@ test "every row can be deleted, from the last one up" {
   var driver = Driver.new(quick_portal())
   screen = driver.press("{down.repeat(9)}{"d".repeat(11)}1[]\tdddd\tdddd ")
   expect has_row(screen, ["Net price", " 0,00 zł"]) and driver.app.book.sheet.features.is_empty()
+}
+
+test "the screen states any sheet's own terms and price" (plan: SheetPlan) {
+  var driver = Driver.new(plan.sheet())
+  screen = driver.press("")
+  terms = plan.sheet().terms
+  quote = Quote.of(plan.sheet())
+  expect has_row(screen, ["in {terms.trials} trials, seed {terms.seed} "])
+  expect has_row(screen, ["Net price at {terms.confidence}%", "  {money(quote.price.net)}"])
+  expect has_row(screen, ["of it, risks", "  {money(quote.risk_reserve)}"])
+  expect has_row(screen, ["VAT {terms.vat}%", "  {money(quote.price.vat)}"])
+  expect has_row(screen, ["Gross price", "  {money(quote.price.net + quote.price.vat)}"])
+  expect has_row(screen, ["Effort at {terms.confidence}%", "  {total_days(quote.price.effort)} "])
+  expect has_row(screen, ["Day rate", "  {money(terms.day_rate.units)}"])
 }
