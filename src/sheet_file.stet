@@ -37,6 +37,12 @@ pub fn SheetFile.save(edit self, path: Path, sheet: Sheet) {
     }
   }
 
+  // A write may only replace what this program read, wrote or tried to write.
+  claim before Snapshot.replace_if_unchanged(replaced, _, _, _) {
+    replaced.bytes == old @snapshot.bytes
+      or (old @in_doubt is some(tried) and replaced.bytes == tried.to_json().into_bytes())
+  }
+
   if @in_doubt is some(attempted) {
     if file_changes.snapshot(path).bytes == attempted.to_json().into_bytes() {
       @record(attempted, is_synced: false)
