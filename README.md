@@ -53,11 +53,12 @@ These hold for every sheet. They're about calls that finish, and don't show that
 | Row order | With the same terms and seed, reordering the tasks, risks and features changes no trial's total, nor the effort, the price, the VAT or anything that a row adds. | That it changes no byte of the export, and that the order of one task's marks doesn't matter. |
 | A change | It alters only its own rows or the terms, except that tasks follow a renamed risk or feature, and lose the mark of a deleted risk. It's refused just when the sheet wouldn't be valid, and then nothing changes. | That each key and form asks for the right change, to the chosen row. src/app.tests compares the keys with a plain model. |
 | Undo | Each undo gives back the sheet as it was before the latest change, as far as the start of the session. After any change or undo, the quote that's kept for the screen is that of the current sheet. | That u undoes once, and that the screen draws that quote. |
-| Files | Only a save or an export changes a file. A changed sheet counts as saved only once a write of it has succeeded. An export writes the current sheet's quote, after a check that the file isn't the sheet's. Unless it's told to replace the file, it also checks for other text there. | That those checks are right, and that only y tells it to. Saving in time and at exit, a full disk, a failed sync, a power cut, and several leads saving at once. |
+| Saving | Only a save or an export changes a file. A changed sheet counts as saved only once a write of it has succeeded, and autosave leaves it either saved or with a warning. A save writes on condition that the file holds what this program read, wrote or tried to write. | That autosave runs after every key and that its warning is shown. Saving at exit, a hangup, a full disk, a failed sync, a power cut, and several leads saving at once. |
+| Exporting | An export writes the document that's made from the current sheet, after a check that the file isn't the sheet's. Unless it's told to replace the file, it writes on condition that there's no other text there. | What the document says: its terms, its price and its tables. That the check knows the sheet by any name, that only y tells it to replace, and several leads exporting at once. |
 
 ## What's checked as it runs
 - The ranges of numbers, that low ≤ likely ≤ high, and the rules of a valid sheet, at every load and change.
 - That a change is about a row that exists.
-- That nobody else has changed the sheet's file, just before each save. Another program, such as an editor, could still write between that check and the save. The same goes for an export's checks.
+- That nobody else has changed the sheet's file, just before each save. Another program, such as an editor, could still write between that check and the save, and what it wrote would be lost. The same goes for an export.
 
 [NOTES.md](NOTES.md) has the open questions and the smaller rules.
