@@ -15,6 +15,10 @@ pub type Price { pub readonly effort: Days, pub readonly net: Grosze, pub readon
 
 pub fn Price.gross(self) -> Grosze { @net + @vat }
 
+// The net prices that another seed could give.
+pub type LuckRange { pub readonly low: Grosze, pub readonly high: Grosze }
+  claim 0 <= @low <= @high
+
 // How far the net price would fall if this risk alone were ruled out.
 pub type RiskCost { pub readonly risk: Risk, pub readonly adds: Grosze }
   claim @adds >= 0
@@ -26,6 +30,8 @@ pub type FeatureCost { pub readonly feature: Feature, pub readonly adds: Grosze 
 pub type Quote {
   pub readonly price: Price,
   pub readonly spread: Spread,
+  // This is none if there are too few trials to tell.
+  pub readonly luck: LuckRange?,
   // What all the risks add together. Percentiles don't add up, so this isn't the sum of `risks`.
   pub readonly risk_reserve: Grosze,
   // The most expensive comes first.
@@ -34,6 +40,7 @@ pub type Quote {
   pub readonly features: List<FeatureCost>,
 }
   claim 0 <= @risk_reserve <= @price.net
+  claim if @luck is some(range) { range.low <= @price.net <= range.high }
 
 // The whole project's effort in each trial.
 fn project_totals(sheet: Sheet) -> List<Days> {
@@ -48,6 +55,7 @@ pub fn Quote.of(sheet: Sheet) -> Quote {
   claim result.price.net == net_price(result.price.effort, sheet.terms.day_rate)
   claim is_rounded_percent(result.price.vat, result.price.net, sheet.terms.vat)
   claim result.price == price_of(sheet.terms, project_totals(sheet))
+  claim result.luck == luck_of(sheet.terms, Spread.of(project_totals(sheet)))
 
   // A client who works out the gross price from the net one gets the same figure.
   claim is_rounded_percent(result.price.gross(), result.price.net, 100 + sheet.terms.vat)
@@ -91,7 +99,21 @@ pub fn Quote.of(sheet: Sheet) -> Quote {
     )
   }
 
-  Quote { price, spread: Spread.of(totals), risk_reserve, risks: ranked(risks), features }
+  sorted = Spread.of(totals)
+  luck = luck_of(sheet.terms, sorted)
+  Quote { price, spread: sorted, luck, risk_reserve, risks: ranked(risks), features }
+}
+
+fn luck_of(terms: Terms, sorted: Spread) -> LuckRange? {
+  proved require sorted.least() >= 0
+  spec efforts = sorted.luck_range(terms.confidence)
+  claim (result is none) == (efforts is none)
+  claim if result is some(range) and efforts is some((low, high)) {
+    range.low == net_price(low, terms.day_rate) and range.high == net_price(high, terms.day_rate)
+  }
+
+  (low, high) = try sorted.luck_range(terms.confidence)
+  LuckRange { low: net_price(low, terms.day_rate), high: net_price(high, terms.day_rate) }
 }
 
 fn risk_cost(sheet: Sheet, risk: Risk, tasks: [Task], totals: [Days], net: Grosze) -> RiskCost {

@@ -1,4 +1,4 @@
-import ./samples { SheetPlan, portal, shuffled, task }
+import ./samples { SheetPlan, portal, shuffled, task, toss_up }
 import ./sheet { Task }
 
 test "a certain project is priced at the day rate, plus VAT" {
@@ -94,4 +94,23 @@ test "a price beyond 64 bits is still exact" {
   tasks = List.filled_by(100, at => task("task {at}", 100_000, 100_000, 100_000, names))
   quote = Quote.of(Sheet.of(Terms { day_rate: 1_000_000, trials: 1 }, tasks, risks, []))
   expect quote.price.net == i128(100 * 100_000 * 10_001) * 1_000_000_00
+}
+
+test "whichever price a seed gives, the luck range has the other too" {
+  (seed, net) = each((1, 300_000_00), (10, 150_000_00))
+  quote = Quote.of(toss_up(Terms { seed }))
+  expect quote.price.net == net and quote.luck == LuckRange { low: 150_000_00, high: 300_000_00 }
+}
+
+test "a confidence that's clear of the risk's chance leaves nothing to luck" {
+  quote = Quote.of(toss_up(Terms { confidence: 90 }))
+  expect quote.price.net == 300_000_00
+  expect quote.luck == LuckRange { low: 300_000_00, high: 300_000_00 }
+}
+
+test "the example's luck range is narrow" {
+  quote = Quote.of(portal())
+  range = quote.luck else panic("it has enough trials")
+  expect quote.price.net == 193_296_00
+  expect 190_432_00 <= range.low <= 191_984_00 and 194_608_00 <= range.high <= 195_984_00
 }

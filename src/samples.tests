@@ -16,6 +16,12 @@ pub fn task(
   Task { name, days: Estimate { low, likely, high }, risks }
 }
 
+// At 80% confidence, luck decides whether the price pays for this sheet's risk.
+pub fn toss_up(terms: Terms = Terms {}, impact: Impact = 100) -> Sheet {
+  risk = Risk { name: "Late API", chance: 20, impact }
+  Sheet.of(terms, [task("Work", 100, 100, 100, [risk.name])], [risk], [])
+}
+
 type FewTrials = Int where 1 <= it <= 60
 
 const max_risks = 11  // This is more than there are digit keys.

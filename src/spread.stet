@@ -26,7 +26,46 @@ pub spec fn is_percentile(effort: Days, totals: [Days], confidence: Int) -> Bool
 pub fn Spread.effort_at(self, confidence: Confidence) -> Days {
   claim is_percentile(result, @totals, confidence)
 
-  @totals[(@totals.size * confidence).ceil_div(100) - 1]
+  @totals[quoted_place(@totals.size, confidence) - 1]
+}
+
+// Places count from 1, which is the least total's.
+pub fn quoted_place(trials: Size, confidence: Confidence) -> Int {
+  claim 100 * (result - 1) < trials * confidence <= 100 * result
+
+  (trials * confidence).ceil_div(100)
+}
+
+// How many places another seed could move the quoted total: three standard deviations of the number
+// of trials that come out below it, rounded up.
+pub fn luck_margin(trials: Size, confidence: Confidence) -> Int {
+  require trials > 0
+  spec square = 9 * trials * confidence * (100 - confidence)
+  claim result >= 1 and 10_000 * (result - 1) * (result - 1) < square <= 10_000 * result * result
+
+  root_rounded_up = (9 * trials * confidence * (100 - confidence) - 1).isqrt() + 1
+  root_rounded_up.ceil_div(100)
+}
+
+// If the totals were sorted, this effort would be at that place.
+pub spec fn is_at_place(effort: Days, totals: [Days], place: Int) -> Bool {
+  totals.count(total => total < effort) < place <= totals.count(total => total <= effort)
+}
+
+// The efforts at both ends of the luck range, or none if the trials don't reach that far.
+pub fn Spread.luck_range(self, confidence: Confidence) -> (Days, Days)? {
+  spec quoted = quoted_place(@totals.size, confidence)
+  spec reach = luck_margin(@totals.size, confidence)
+  claim (result is none) == (quoted - reach < 1 or quoted + reach > @totals.size)
+  claim if result is some((low, high)) {
+    is_at_place(low, @totals, quoted - reach) and is_at_place(high, @totals, quoted + reach)
+  }
+
+  claim if result is some((low, high)) { @least() <= low <= @effort_at(confidence) <= high }
+
+  at = quoted_place(@totals.size, confidence) - 1
+  margin = luck_margin(@totals.size, confidence)
+  (try @totals.get(at - margin), try @totals.get(at + margin))
 }
 
 pub proof fn more_confidence_never_takes_less(

@@ -1,4 +1,4 @@
-import ./sheet { TaskDays }
+import ./sheet { TaskDays, TrialCount }
 
 type BinCount = Int where 1 <= it <= 300
 
@@ -31,4 +31,25 @@ test "the histogram counts each trial once, in its own bin" (
   for bin in bins {
     expect bin.count == spread.totals.count(total => bin.first <= total <= bin.last)
   }
+}
+
+// Each total is its own place.
+fn numbered(trials: Size) -> Spread { Spread.of(List.filled_by(trials, at => Days(trials - at))) }
+
+test "a luck range reaches equally far on each side of the quoted place" {
+  expect numbered(10_000).luck_range(80) == (7880, 8120)
+  expect numbered(40).luck_range(80) == (24, 40)
+  expect numbered(41).luck_range(20) == (1, 17)
+}
+
+test "there's no luck range if either end is outside the trials" {
+  expect quoted_place(39, 80) == 32 and luck_margin(39, 80) == 8
+  expect numbered(39).luck_range(80) is none
+  expect numbered(40).luck_range(20) is none
+  expect numbered(1).luck_range(each(1, 50, 99)) is none
+}
+
+test "the margin is the formula's" (trials: TrialCount, confidence: Confidence) {
+  formula = 3 * F64(trials * confidence * (100 - confidence)).sqrt() / 100
+  expect F64(luck_margin(trials, confidence)) == formula.ceil()
 }
