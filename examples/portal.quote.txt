@@ -10,6 +10,7 @@ ASSUMPTIONS
 - Confidence is 80%: that effort was enough for the whole project in at least
   that share of the trials.
 - Trials: 10 000. Seed: 1.
+- Another seed could give about 191 776,00 to 194 944,00 zł net.
 - Before risks, a task takes between its low and high estimates, following a
   triangular distribution that peaks at its likely one.
 - A shared risk strikes all of its tasks together, and enlarges each by its

@@ -2,9 +2,10 @@
 //
 // Rows are sorted and there's no date, so the same sheet and seed always export the same bytes.
 import unicode
-import ./numbers { count, days, money, total_days }
+import ./numbers { count, days, money, money_range, total_days }
 import ./quote { Quote }
 import ./sheet { Confidence, Sheet, Task, Terms }
+import ./warning { Warning }
 
 pub fn document(sheet: Sheet) -> Text {
   quote = Quote.of(sheet)
@@ -27,16 +28,18 @@ fn price_section(terms: Terms, quote: Quote) -> Text {
     ["VAT {terms.vat}%", money(quote.price.vat)],
     ["Gross price", money(quote.price.gross())],
   ]
-  unicode.format_table(rows, [:left, :right])
+  prices = unicode.format_table(rows, [:left, :right])
+  if Warning.of(quote) is some(warning) { "{prices}{warning.message()}\n" } else { prices }
 }
 
 fn assumptions(terms: Terms, quote: Quote) -> Text {
+  luck = quote.luck.map(range => "\n- Another seed could give about {money_range(range)} net.")
   """
     ASSUMPTIONS
     - The price pays for {total_days(quote.price.effort)} person-days at {money(terms.day_rate.units)} net a day.
     - Confidence is {terms.confidence}%: that effort was enough for the whole project in at least
       that share of the trials.
-    - Trials: {count(terms.trials)}. Seed: {terms.seed}.
+    - Trials: {count(terms.trials)}. Seed: {terms.seed}.{luck else ""}
     - Before risks, a task takes between its low and high estimates, following a
       triangular distribution that peaks at its likely one.
     - A shared risk strikes all of its tasks together, and enlarges each by its

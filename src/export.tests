@@ -1,4 +1,4 @@
-import ./samples { SheetPlan, portal, shuffled }
+import ./samples { SheetPlan, portal, shuffled, toss_up }
 
 const portal_quote: [u8] = embed "../examples/portal.quote.txt"
 
@@ -66,4 +66,33 @@ test "the export states the sheet's own terms and price" (plan: SheetPlan) {
   expect exported.contains("Confidence is {terms.confidence}%")
   expect exported.contains("Trials: {terms.trials}. Seed: {terms.seed}.")
   expect exported.contains("the risks add {money(quote.risk_reserve)} net")
+}
+
+fn line_under_prices(exported: Str) -> Text {
+  (_, some(rest)) = exported.cut_text("\nGross price") else panic("the document has prices")
+  rest.lines()[1]
+}
+
+fn luck_assumptions(exported: Str) -> List<Text> {
+  rows_under(exported, "ASSUMPTIONS").filter(line => line.contains("Another seed"))
+}
+
+test "a price that hangs on the seed has its warning just under it" {
+  exported = document(toss_up(Terms { seed: each(1, 10) }))
+  range = "150 000,00 to 300 000,00 zł net."
+  expect line_under_prices(exported) == "The price hangs on the seed: {range}"
+  expect luck_assumptions(exported) == ["- Another seed could give about {range}"]
+}
+
+test "a narrow luck range is among the assumptions, with no warning" {
+  exported = document(toss_up(Terms { seed: 10 }, impact: 5))
+  expect exported.contains("Net price    150 000,00 zł") and line_under_prices(exported) == ""
+  expect luck_assumptions(exported)
+    == ["- Another seed could give about 150 000,00 to 157 500,00 zł net."]
+}
+
+test "too few trials give a warning and no range" {
+  exported = document(toss_up(Terms { trials: 39 }))
+  expect line_under_prices(exported) == "Too few trials for this confidence."
+  expect luck_assumptions(exported).is_empty()
 }

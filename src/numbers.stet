@@ -1,5 +1,5 @@
 // Numbers as they're written in Poland, with spaces between thousands and a decimal comma.
-import ./quote { Grosze }
+import ./quote { Grosze, LuckRange }
 import ./sheet { Days }
 
 pub fn count(number: Int) -> Text { in_polish("{number}") }
@@ -14,6 +14,8 @@ pub fn money(amount: Grosze) -> Text {
 
   "{zloty(amount)} zł"
 }
+
+pub fn money_range(range: LuckRange) -> Text { "{zloty(range.low)} to {money(range.high)}" }
 
 pub fn zloty(amount: Grosze) -> Text {
   require amount >= 0
