@@ -8,6 +8,7 @@ import ./forms { Form }
 import ./numbers { count, money, total_days }
 import ./sheet { RowKind }
 import ./tables
+import ./warning { Warning }
 import ./workbook { Workbook }
 
 pub fn show(edit app: App) {
@@ -39,6 +40,7 @@ pub fn show(edit app: App) {
   status_line(app)
   sheet_keys(edit app)
   dialogs.show(edit app)
+  if Warning.of(app.book.quote) is some(warning) { bottom_line(warning.message()) }
 }
 
 fn row_keys(edit app: App, kind: RowKind) {
@@ -88,6 +90,13 @@ fn status_line(app: App) {
     "? keys  Tab next  a add  Enter edit  {own_key}t terms  x export  q quit",
     style: ui.theme().muted,
   )
+}
+
+// The first copy makes room. The second floats over it, so that a tall dialog can't hide it.
+fn bottom_line(message: Str) {
+  style = Style { color: :yellow, bold: true }
+  ui.text(message, style: style)
+  ui.overlay(:bottom_left, width: :fill, () => ui.text(message, style: style))
 }
 
 fn quote_panel(book: Workbook) {

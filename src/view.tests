@@ -1,6 +1,6 @@
 import ./driver { Driver, color_letters, down, quick_portal }
 import ./quote { Quote }
-import ./samples { SheetPlan, portal, task }
+import ./samples { SheetPlan, portal, task, toss_up }
 import ./sheet { Risk, Sheet, Terms }
 
 fn has_row(screen: Str, cells: [Str]) -> Bool {
@@ -99,4 +99,54 @@ test "the screen states any sheet's own terms and price" (plan: SheetPlan) {
   expect has_row(screen, ["Gross price", "  {money(quote.price.net + quote.price.vat)}"])
   expect has_row(screen, ["Effort at {terms.confidence}%", "  {total_days(quote.price.effort)} "])
   expect has_row(screen, ["Day rate", "  {money(terms.day_rate.units)}"])
+}
+
+const seed_warning = "The price hangs on the seed: 150 000,00 to 300 000,00 zł net."
+
+test "the screen warns for as long as the price hangs on the seed" {
+  (seed, net) = each((1, "300 000,00 zł"), (10, "150 000,00 zł"))
+  var driver = Driver.new(toss_up(Terms { seed }))
+  screen = driver.press("")
+  expect has_row(screen, ["Net price", net]) and screen.contains(seed_warning)
+  expect driver.press("\t{down}").contains(seed_warning)
+
+  at_90_percent = driver.press("t\t\t\t\x1590\r")
+  expect has_row(at_90_percent, ["Net price at 90%", "300 000,00 zł"])
+  expect not at_90_percent.contains("hangs")
+  expect driver.press("u").contains(seed_warning)
+}
+
+test "the screen warns of too few trials" {
+  trials = each(39, 40)
+  var driver = Driver.new(toss_up(Terms { trials }))
+  expect driver.press("").contains("Too few trials for this confidence.") == (trials == 39)
+}
+
+test "the warning leaves room for NOT SAVED, the keys and the prices" {
+  var driver = Driver.new(toss_up())
+  driver.app.save_problem = `"plans/portal.json": another program has changed the file`
+  screen = driver.press("")
+  expect screen.contains(seed_warning) and screen.contains("NOT SAVED")
+  expect has_row(screen, ["Gross price", "369 000,00 zł"]) and screen.contains("q quit")
+}
+
+test "no dialog or long message hides the warning" {
+  sheet = toss_up()
+  spare_risks = List.filled_by(30, at => Risk { name: "risk {at}", chance: 1, impact: 1 })
+  var driver = Driver.new(Sheet.of(sheet.terms, sheet.tasks, sheet.risks + spare_risks, []))
+  driver.app.save_problem = "folder/".repeat(each(8, 500))
+  screen = driver.press(each("", "?", "t", "\r"))
+  expect screen.contains(seed_warning)
+}
+
+test "a warning that's wider than the screen wraps" {
+  risk = Risk { name: "Late API", chance: 20, impact: 10_000 }
+  tasks = List.filled_by(10, at => task("task {at}", 100_000, 100_000, 100_000, [risk.name]))
+  var driver = Driver.new(Sheet.of(Terms { day_rate: 1_000_000, trials: 100 }, tasks, [risk], []))
+  driver.app.save_problem = "the disk is full"
+  words = driver.press("").words().list().join(" ")
+  expect words.contains("NOT SAVED: the disk is full.")
+  expect words.contains(
+    "The price hangs on the seed: 1 000 000 000 000,00 to 101 000 000 000 000,00 zł net."
+  )
 }
