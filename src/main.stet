@@ -11,12 +11,13 @@ import extra/term_ui as ui
 import ./app { App }
 import ./export
 import ./quote_file
+import ./rescue_file { rescue }
 import ./sheet
 import ./sheet_file { SheetFile }
 import ./view
 
-// Only a save or an export changes a file, and each of those has claims of its own.
-claim never uses files except [files.read, SheetFile.save, quote_file.export_if_asked]
+// Only a save, a rescue or an export changes a file, and each of those has claims of its own.
+claim never uses files except [files.read, SheetFile.save, rescue, quote_file.export_if_asked]
 
 // Turns the estimates in SHEET into a fixed price. Changes are saved there as they're made.
 data Options {
@@ -57,7 +58,30 @@ fn autosave(path: Path, edit state: State) {
   state.file.save(path, state.app.book.sheet) catch e { state.app.save_problem = "{e}" }
 }
 
-fn run_on_screen(path: Path, quote_path: Path, file: SheetFile) -> ui.Ending {
+// Fails if the sheet isn't in its own file, and says where it is instead.
+fn save_or_rescue(path: Path, stem: Str, edit state: State) {
+  claim succeeds == (SheetFile.save returned _)
+  claim if succeeds {
+    state.file.holds(state.app.book.sheet) and rescue never called
+  }
+
+  claim if fails { rescue(old state.app.book.sheet, stem) called }
+  claim (Console.print called) == (rescue failed _)
+
+  sheet = state.app.book.sheet
+  state.file.save(path, sheet) catch reason {
+    name = rescue(sheet, stem) catch e {
+      Console.print(sheet.to_json())
+      fail Failure {
+        message: "can't save the sheet, so it's printed above: {reason}. Its rescue failed too: {e}",
+      }
+    }
+
+    fail Failure { message: "can't save the sheet, so it's kept in {name}: {reason}" }
+  }
+}
+
+fn run_on_screen(path: Path, stem: Str, quote_path: Path, file: SheetFile) -> ui.Ending {
   var state = State { app: App.new(file.saved), file }
   var ending = ui.Ending.interrupted, terminal_failure: Failure? = none
   {
@@ -78,10 +102,7 @@ fn run_on_screen(path: Path, quote_path: Path, file: SheetFile) -> ui.Ending {
   }
 
   // The last changes are saved however the screen ended.
-  state.file.save(path, state.app.book.sheet) catch e {
-    Console.print(state.app.book.sheet.to_json())
-    fail Failure { message: "can't save the sheet, so it's printed above: {e}" }
-  }
+  save_or_rescue(path, stem, edit state)
 
   if terminal_failure is some(failure) { fail failure }
   ending
@@ -111,7 +132,7 @@ fn run(options: Options) -> u8 {
     "./{quote_file.default_name(options.sheet.text())}"
   }
 
-  match run_on_screen(path, quote_path, file) {
+  match run_on_screen(path, sheet_file.stem(options.sheet.text()), quote_path, file) {
     :quit => 0
     :interrupted => 130  // as a shell reports Ctrl-C
   }

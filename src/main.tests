@@ -45,7 +45,7 @@ test "it says so if there's no terminal" {
   expect main() == 1 and Log.lines.any(line => line.contains("can't use the terminal"))
 }
 
-fn saved_confidence() -> Int { open("sheet.json").saved.terms.confidence }
+fn saved_confidence(name: Str = "sheet.json") -> Int { open("./{name}").saved.terms.confidence }
 
 test "a change is saved even if the program ends at once" {
   run_as_written()
@@ -75,12 +75,57 @@ test "a new sheet is saved while the program runs" {
   expect main_beside(() => { expect Fs.files["sheet.json"].contains(`"confidence": 81`) }) == 0
 }
 
-test "what another lead saved meanwhile is kept, and this lead's sheet is printed" {
+test "what another lead saved meanwhile is kept, and this lead's sheet is rescued" {
   Stdin.after(3s, "+")
   theirs = `{"terms":{"confidence":50}}`
   expect main_beside(() => Fs.files["sheet.json"] = copy theirs.bytes) == 1
   expect saved_confidence() == 50
-  expect Stdout.out.contains("NOT SAVED") and Stdout.out.contains(`"confidence": 81`)
+  expect Stdout.out.contains("NOT SAVED") and saved_confidence("sheet.rescue.json") == 81
+}
+
+fn another_lead_saves() {
+  Fs.files["sheet.json"] = copy `{"terms":{"confidence":81}}`.bytes
+}
+
+test "an unsaved sheet is rescued however the program ends" {
+  Stdin.after(3s, "-")
+  match each(0..4) {
+    0 => Stdin.after(4s, "q")
+    1 => Stdin.after(4s, "\x03")
+    2 => Signals.after(4s, :term)
+    else => Signals.after(4s, :hup)
+  }
+
+  expect main_beside(another_lead_saves) == 1
+  expect saved_confidence() == 81 and saved_confidence("sheet.rescue.json") == 79
+}
+
+test "the message at exit gives the reason and names the rescue file, and no JSON is printed" {
+  Fs.files["sheet.rescue.json"] = copy "other text".bytes
+  Stdin.after(3s, "-")
+  expect main_beside(another_lead_saves) == 1
+  expect Fs.files["sheet.rescue.json"] == "other text"
+  expect saved_confidence("sheet.rescue-2.json") == 79 and not Stdout.out.contains(`"confidence"`)
+
+  reason = `"sheet.json": it has changed since it was read`
+  expect Log.lines
+    == ["estimate: can't save the sheet, so it's kept in sheet.rescue-2.json: {reason}"]
+}
+
+test "the sheet is printed if its rescue fails too" {
+  Fs.free_bytes = 0
+  Stdin.after(3s, "-")
+  expect main_beside(another_lead_saves) == 1
+  expect Stdout.out.contains(`"confidence": 79`) and Fs.files.keys() == ["sheet.json"]
+}
+
+test "a sheet that's only saved at exit leaves no rescue file" {
+  Fs.free_bytes = 0
+  Stdin.after(1990ms, "+")
+  Stdin.after(2010ms, "q")
+  expect main_beside(() => Fs.free_bytes = 1_000_000) == 0
+  expect Stdout.out.contains("NOT SAVED") and saved_confidence() == 81
+  expect Fs.files.keys() == ["sheet.json"]
 }
 
 test "a full disk is reported, and the sheet is saved once there's room" {

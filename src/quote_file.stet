@@ -4,6 +4,7 @@ import file_details
 import io
 import ./app { App }
 import ./export
+import ./sheet_file
 
 // The quote that's already in the file may have been sent, so the user is asked before it's lost.
 pub fn export_if_asked(edit app: App, quote_path: Path, sheet_path: Path, is_sheet_new: Bool) {
@@ -65,7 +66,4 @@ fn snapshot(path: Path) -> Snapshot {
 }
 
 // For "plans/portal.json", this is "portal.quote.txt".
-pub fn default_name(sheet_path: Str) -> Text {
-  (_, after_folder) = sheet_path.cut_last('/')
-  "{(after_folder else sheet_path).trim_suffix(".json")}.quote.txt"
-}
+pub fn default_name(sheet_path: Str) -> Text { "{sheet_file.stem(sheet_path)}.quote.txt" }

@@ -61,3 +61,9 @@ fn SheetFile.record(edit self, sheet: Sheet, is_synced: Bool) {
   snapshot = Snapshot { bytes: sheet.to_json().into_bytes() }
   self = SheetFile { saved: sheet, snapshot, is_synced }
 }
+
+// For "plans/portal.json", this is "portal".
+pub fn stem(path: Str) -> Str {
+  (_, after_folder) = path.cut_last('/')
+  (after_folder else path).trim_suffix(".json")
+}

@@ -74,7 +74,7 @@ fn sheet_keys(edit app: App) {
 
 fn status_line(app: App) {
   if app.save_problem is some(problem) {
-    ui.text("NOT SAVED: {problem}. If you quit, your sheet is printed.", style: ui.theme().error)
+    ui.text("NOT SAVED: {problem}. Quitting keeps a rescue copy.", style: ui.theme().error)
   }
 
   if not app.notice.is_empty() { return ui.text(app.notice, style: Style { bold: true }) }

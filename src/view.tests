@@ -124,9 +124,10 @@ test "the screen warns of too few trials" {
 
 test "the warning leaves room for NOT SAVED, the keys and the prices" {
   var driver = Driver.new(toss_up())
-  driver.app.save_problem = `"plans/portal.json": another program has changed the file`
+  driver.app.save_problem = `"plans/portal.json": it has changed since it was read`
   screen = driver.press("")
   expect screen.contains(seed_warning) and screen.contains("NOT SAVED")
+  expect screen.words().list().join(" ").contains("Quitting keeps a rescue copy.")
   expect has_row(screen, ["Gross price", "369 000,00 zł"]) and screen.contains("q quit")
 }
 

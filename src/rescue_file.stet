@@ -1,0 +1,34 @@
+// Keeps a sheet that can't be saved in a new file in the working folder.
+import io
+import ./sheet { Sheet }
+
+// Returns the file's name, which is the first of the sheet's rescue names that nothing has.
+pub fn rescue(sheet: Sheet, stem: Str) -> Text {
+  // Its only write is one that fails if anything has that name.
+  claim never uses files except [files.read, io.save_new]
+
+  // The file that it names is one that it wrote this sheet to.
+  claim if succeeds {
+    any io.save_new(path, bytes, _) returned _ {
+      path == in_working_folder(result) and bytes == sheet.to_json()
+    }
+  }
+
+  contents = sheet.to_json()
+  var number = 0
+  loop {
+    number += 1
+    name = rescue_name(stem, number)
+    io.save_new(in_working_folder(name), contents) catch io.Error { reason: :exists, .. } {
+      continue
+    }
+
+    return name
+  }
+}
+
+fn rescue_name(stem: Str, number: Int) -> Text {
+  if number == 1 { "{stem}.rescue.json" } else { "{stem}.rescue-{number}.json" }
+}
+
+fn in_working_folder(name: Str) -> Path { "./{name}" }
