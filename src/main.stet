@@ -6,6 +6,7 @@ import io
 import json
 import screen_io { ScreenIo }
 import system
+import tasks
 import terminal
 import extra/term_ui as ui
 import ./app { App }
@@ -28,8 +29,9 @@ data Options {
 
 Options is cli.Cli { sheet as "SHEET" }
 
-// How long the program has to finish after a signal such as SIGTERM.
-const time_to_stop = 5s
+// How long the program has to finish after a signal such as SIGTERM. Any limit could pass during a
+// large sheet's trials, before the sheet had been saved or rescued.
+const time_to_stop = forever
 const retry_interval = 250ms
 
 type Failure { message: LogLine }
@@ -87,6 +89,8 @@ fn run_on_screen(path: Path, stem: Str, quote_path: Path, file: SheetFile) -> ui
   {
     (ended, received) = terminal.full_screen(time_to_stop, screen => with ScreenIo = screen.io() {
       ui.run(edit state, (edit draft, edit provider) => with ui.View = edit provider {
+        // After a signal, the keys that are still waiting are dropped.
+        ui.intercept_keys(_ => not tasks.yield_now())
         view.show(edit draft.app)
         quote_file.export_if_asked(edit draft.app, quote_path, path, not draft.file.exists())
         autosave(path, edit draft)

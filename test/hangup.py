@@ -4,7 +4,6 @@ change that it had already made is in the sheet's file."""
 import json
 import os
 import signal
-import time
 
 import terminal
 
@@ -14,10 +13,9 @@ with open("large.json", "w") as file:
 
 program, keyboard = terminal.start("large.json")
 
-# The export shows that the deletion is done. The other keys outlast the time to stop.
+# The export shows that the deletion is done. The other keys would take minutes.
 os.write(keyboard, b"dx" + b"+-" * 500)
-while not os.path.exists("large.quote.txt"):
-    time.sleep(0.05)
+terminal.wait_for_file("large.quote.txt")
 program.send_signal(signal.SIGHUP)
 os.close(keyboard)
 program.wait()
