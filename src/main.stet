@@ -5,6 +5,7 @@ import cli
 import io
 import json
 import screen_io { ScreenIo }
+import sockets
 import system
 import tasks
 import terminal
@@ -33,6 +34,9 @@ Options is cli.Cli { sheet as "SHEET" }
 // large sheet's trials, before the sheet had been saved or rescued.
 const time_to_stop = forever
 const retry_interval = 250ms
+
+// Saves of one file take turns, and another lead's may have stalled.
+const time_for_last_save = 5s
 
 type Failure { message: LogLine }
 type State { app: App, file: SheetFile }
@@ -71,7 +75,7 @@ fn save_or_rescue(path: Path, stem: Str, edit state: State) {
   claim (Console.print called) == (rescue failed _)
 
   sheet = state.app.book.sheet
-  state.file.save(path, sheet) catch reason {
+  tasks.limit_waits(time_for_last_save, () => state.file.save(path, sheet)) catch reason {
     name = rescue(sheet, stem) catch e {
       Console.print(sheet.to_json())
       fail Failure {
@@ -136,7 +140,13 @@ fn run(options: Options) -> u8 {
     "./{quote_file.default_name(options.sheet.text())}"
   }
 
-  match run_on_screen(path, sheet_file.stem(options.sheet.text()), quote_path, file) {
+  // The screen handles these signals while it's open. Once it has closed, one such as a second
+  // Ctrl-C mustn't cut the rescue short.
+  ending = sockets.ignore_signals([:int, :term, :hup], () => {
+    run_on_screen(path, sheet_file.stem(options.sheet.text()), quote_path, file)
+  })
+
+  match ending {
     :quit => 0
     :interrupted => 130  // as a shell reports Ctrl-C
   }

@@ -2,6 +2,9 @@
 import io
 import ./sheet { Sheet }
 
+// A name counts as taken if another lead's rescue is still writing it after this long.
+const time_for_name = 1s
+
 // Returns the file's name, which is the first of the sheet's rescue names that nothing has.
 pub fn rescue(sheet: Sheet, stem: Str) -> Text {
   // Its only write is one that fails if anything has that name.
@@ -19,8 +22,9 @@ pub fn rescue(sheet: Sheet, stem: Str) -> Text {
   loop {
     number += 1
     name = rescue_name(stem, number)
-    io.save_new(in_working_folder(name), contents) catch io.Error { reason: :exists, .. } {
-      continue
+    io.save_new(in_working_folder(name), contents, wait: time_for_name) catch e {
+      if e.reason is :exists | :busy { continue }
+      fail e
     }
 
     return name

@@ -1,11 +1,13 @@
 #!/usr/bin/env python3
 """Ends the built program while it says NOT SAVED, and checks that its sheet is in a rescue file."""
+import contextlib
 import json
 import os
 import shutil
 import signal
 import subprocess
 import tempfile
+import termios
 import time
 
 import terminal
@@ -93,11 +95,45 @@ def closed_while_busy():
     assert len(load("portal.rescue.json")["tasks"]) == len(sheet["tasks"]) - 1
 
 
+def ctrl_c_held_down():
+    [(program, keyboard)] = late_leads(1)
+    while program.poll() is None:
+        with contextlib.suppress(OSError):  # The terminal closes as the program ends.
+            os.write(keyboard, b"\x03")
+        time.sleep(0.0002)
+    check_quote("portal.rescue.json", 79, "191 984,00 zł")
+
+
+def another_lead_stalls_in_a_save():
+    program, keyboard = terminal.start(SHEET)
+    other, other_keyboard = terminal.start(SHEET)
+    os.write(other_keyboard, b"+")
+    terminal.wait_for(b"rose", other_keyboard)
+
+    # A save that's under way has a hidden file beside the sheet.
+    while len(os.listdir("plans")) == 1:
+        other.send_signal(signal.SIGCONT)
+        os.write(other_keyboard, b"+-")
+        termios.tcflush(other_keyboard, termios.TCIFLUSH)
+        time.sleep(0.001)
+        other.send_signal(signal.SIGSTOP)
+        os.waitpid(other.pid, os.WUNTRACED)
+
+    os.write(keyboard, b"-")
+    time.sleep(2)  # It draws nothing while it waits for its turn.
+    program.terminate()
+    assert program.wait() == -signal.SIGTERM
+    other.kill()
+    check_quote("portal.rescue.json", 79, "191 984,00 zł")
+
+
 for case in (
     closed_terminal,
     names_taken_by_a_pipe_and_a_link_out,
     several_leads_at_once,
     closed_while_busy,
+    ctrl_c_held_down,
+    another_lead_stalls_in_a_save,
 ):
     new_desk()
     case()
