@@ -34,7 +34,7 @@
 - Every change runs all the trials again, and the screen waits for them. At 10 000 trials that's under 0.1 s for 100 tasks, and about 1 s for 1 000.
 - A change is saved as soon as its trials have run, before the next key is handled. Keys that are still waiting at a signal are dropped. A missing file is created at the first change. A file that isn't a valid sheet is refused and left alone.
 - If a save fails, or somebody else has changed the file, the screen says NOT SAVED, and the save is tried again four times a second, and for up to 5 s at exit. A save whose sync fails has failed too, and is written again.
-- A sheet that's still unsaved at exit goes to a rescue file in the working folder, as NOT SAVED says it will. For plans/portal.json that's portal.rescue.json, or if anything has that name, portal.rescue-2.json, and so on. The message gives the reason and names the file. Only if the rescue fails too is the sheet printed as JSON. Either way the exit code is 1, unless a signal ended the program.
+- A sheet that's still unsaved at exit goes to a rescue file in the working folder, as NOT SAVED says it will. For plans/portal.json that's portal.rescue.json, or if anything has that name, portal.rescue-2.json, and so on. A name is cut short to fit 255 bytes. The message gives the reason and names the file. Only if the rescue fails too is the sheet printed as JSON. Either way the exit code is 1, unless a signal ended the program.
 - After a signal, the program takes as long as it needs to finish the trials that are under way and keep the sheet. If its terminal has frozen, that lasts until the terminal wakes or is closed.
 - No backups are kept, so an editor's save between this program's check and its write may be lost.
 - A link in the working folder can't lead out of it. Name such a sheet by its own path.

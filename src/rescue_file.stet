@@ -5,6 +5,9 @@ import ./sheet { Sheet }
 // A name counts as taken if another lead's rescue is still writing it after this long.
 const time_for_name = 1s
 
+// Disks refuse a longer name.
+const max_name_bytes = 255
+
 // Returns the file's name, which is the first of the sheet's rescue names that nothing has.
 pub fn rescue(sheet: Sheet, stem: Str) -> Text {
   // Its only write is one that fails if anything has that name.
@@ -32,7 +35,8 @@ pub fn rescue(sheet: Sheet, stem: Str) -> Text {
 }
 
 fn rescue_name(stem: Str, number: Int) -> Text {
-  if number == 1 { "{stem}.rescue.json" } else { "{stem}.rescue-{number}.json" }
+  ending: Text = if number == 1 { ".rescue.json" } else { ".rescue-{number}.json" }
+  "{stem.first_bytes(max_name_bytes - ending.size)}{ending}"
 }
 
 fn in_working_folder(name: Str) -> Path { "./{name}" }

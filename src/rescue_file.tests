@@ -46,3 +46,10 @@ test "wherever a rescue fails, it leaves no part of a sheet and harms no other f
 
   expect io.read_text("portal.rescue.json") == "other text"
 }
+
+test "a name that leaves no room for the ending is cut short" {
+  run_as_written()
+  stem = "ż".repeat(125)
+  expect rescue(portal(), stem) == "{"ż".repeat(121)}.rescue.json"
+  expect rescue(portal(), stem) == "{"ż".repeat(120)}.rescue-2.json"
+}
