@@ -1,7 +1,7 @@
 # Notes
 
 ## Open questions
-- **Should a saved sheet be rescued if somebody else then changes or deletes its file?** It isn't. "Unsaved" is taken to mean that this lead has a change that never reached the file. Otherwise a lead who only looked at a sheet would leave a rescue file whenever another lead had worked on it meanwhile.
+- **Should a lead with no changes get a rescue file too?** They don't. Rule 9 is taken to be about a lead's own work, so it leaves out a sheet that ends just as it was opened and has nothing to save. Otherwise a lead who only looked, or undid everything, would leave a file whenever another lead had worked on the sheet meanwhile.
 
 ## What must always hold
 1. The same sheet and seed always give the same quote, whatever order the rows are in.
@@ -35,6 +35,7 @@
 - A change is saved as soon as its trials have run, before the next key is handled. Keys that are still waiting at a signal are dropped. A missing file is created at the first change. A file that isn't a valid sheet is refused and left alone.
 - If a save fails, or somebody else has changed the file, the screen says NOT SAVED, and the save is tried again four times a second, and for up to 5 s at exit. A save whose sync fails has failed too, and is written again.
 - A sheet that's still unsaved at exit goes to a rescue file in the working folder, as NOT SAVED says it will. For plans/portal.json that's portal.rescue.json, or if anything has that name, portal.rescue-2.json, and so on. A name is cut short to fit 255 bytes. The message gives the reason and names the file. Only if the rescue fails too is the sheet printed as JSON. Either way the exit code is 1, unless a signal ended the program.
+- A lead's saved changes are rescued too, if somebody has changed or deleted the file by the time of the exit. No save failed, so the exit code is the usual one.
 - After a signal, the program takes as long as it needs to finish the trials that are under way and keep the sheet. If its terminal has frozen, that lasts until the terminal wakes or is closed.
 - No backups are kept, so an editor's save between this program's check and its write may be lost.
 - A link in the working folder can't lead out of it. Name such a sheet by its own path.

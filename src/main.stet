@@ -14,7 +14,7 @@ import ./app { App }
 import ./export
 import ./quote_file
 import ./rescue_file { rescue }
-import ./sheet
+import ./sheet { Sheet }
 import ./sheet_file { SheetFile }
 import ./view
 
@@ -64,27 +64,35 @@ fn autosave(path: Path, edit state: State) {
   state.file.save(path, state.app.book.sheet) catch e { state.app.save_problem = "{e}" }
 }
 
-// Fails if the sheet isn't in its own file, and says where it is instead.
-fn save_or_rescue(path: Path, stem: Str, edit state: State) {
-  claim succeeds == (SheetFile.save returned _)
-  claim if succeeds {
-    state.file.holds(state.app.book.sheet) and rescue never called
-  }
-
-  claim if fails { rescue(old state.app.book.sheet, stem) called }
+// Fails if the sheet can't be saved. `opened` is the sheet as it was at the start of the session.
+fn save_or_rescue(path: Path, stem: Str, edit file: SheetFile, opened: Sheet, current: Sheet) {
+  // A lead's work is either found in the sheet's file, or goes to a rescue.
+  claim current == opened
+    or sheet_file.is_at(path, current) returned true
+    or rescue(current, stem) called
+  claim if fails { rescue(current, stem) called } else { file.holds(current) }
+  claim before rescue(_, _) { SheetFile.save failed _ or sheet_file.is_at returned false }
   claim (Console.print called) == (rescue failed _)
 
-  sheet = state.app.book.sheet
-  tasks.limit_waits(time_for_last_save, () => state.file.save(path, sheet)) catch reason {
-    name = rescue(sheet, stem) catch e {
-      Console.print(sheet.to_json())
-      fail Failure {
-        message: "can't save the sheet, so it's printed above: {reason}. Its rescue failed too: {e}",
-      }
-    }
-
-    fail Failure { message: "can't save the sheet, so it's kept in {name}: {reason}" }
+  tasks.limit_waits(time_for_last_save, () => file.save(path, current)) catch e {
+    fail Failure { message: rescue_or_print(current, stem, "{e}") }
   }
+
+  if current != opened and not sheet_file.is_at(path, current) {
+    Log.line(
+      "estimate: {rescue_or_print(current, stem, "its file has changed since the last save")}"
+    )
+  }
+}
+
+// Returns a message that says where the sheet is.
+fn rescue_or_print(unsaved: Sheet, stem: Str, reason: LogLine) -> LogLine {
+  name = rescue(unsaved, stem) catch e {
+    Console.print(unsaved.to_json())
+    return "can't save the sheet, so it's printed above: {reason}. Its rescue failed too: {e}"
+  }
+
+  "can't save the sheet, so it's kept in {name}: {reason}"
 }
 
 fn run_on_screen(path: Path, stem: Str, quote_path: Path, file: SheetFile) -> ui.Ending {
@@ -110,7 +118,7 @@ fn run_on_screen(path: Path, stem: Str, quote_path: Path, file: SheetFile) -> ui
   }
 
   // The last changes are saved however the screen ended.
-  save_or_rescue(path, stem, edit state)
+  save_or_rescue(path, stem, edit state.file, file.saved, state.app.book.sheet)
 
   if terminal_failure is some(failure) { fail failure }
   ending

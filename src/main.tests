@@ -128,6 +128,23 @@ test "a sheet that's only saved at exit leaves no rescue file" {
   expect Fs.files.keys() == ["sheet.json"]
 }
 
+test "saved work is rescued if its file has since been replaced or deleted" {
+  Stdin.after(1s, "-")
+  is_deleted = each(false, true)
+  code = main_beside(() => {
+    if is_deleted { _ = Fs.files.swap_remove("sheet.json") } else { another_lead_saves() }
+  })
+
+  expect code == 0 and saved_confidence("sheet.rescue.json") == 79
+  expect Log.lines.any(line => line.contains("sheet.rescue.json: its file has changed"))
+}
+
+test "a lead with no changes to keep leaves no rescue file, whatever others have saved" {
+  Stdin.after(3s, each("\t", "-u"))
+  expect main_beside(another_lead_saves) == 0
+  expect Fs.files.keys() == ["sheet.json"] and Log.lines.is_empty()
+}
+
 test "a full disk is reported, and the sheet is saved once there's room" {
   Fs.free_bytes = 0
   Stdin.after(1s, "+")

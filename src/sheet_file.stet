@@ -62,6 +62,11 @@ fn SheetFile.record(edit self, sheet: Sheet, is_synced: Bool) {
   self = SheetFile { saved: sheet, snapshot, is_synced }
 }
 
+// Returns whether the file opens as this sheet now. One that can't be read doesn't.
+pub fn is_at(path: Path, sheet: Sheet) -> Bool {
+  (SheetFile.open(path).saved == sheet) catch _ { false }
+}
+
 // For "plans/portal.json", this is "portal".
 pub fn stem(path: Str) -> Str {
   (_, after_folder) = path.cut_last('/')
