@@ -2,6 +2,7 @@
 """Compares the built program with a plain simulation that shares no code or luck with it, and
 checks that shuffling a large sheet changes no byte of its quote."""
 import json
+import math
 import os
 import random
 import re
@@ -58,6 +59,21 @@ for confidence, shown in figures:
     covered = 100 * sum(total <= effort for total in totals) / len(totals)
     # One point is over three standard errors at every level.
     assert abs(covered - int(confidence)) < 1, (confidence, shown, covered)
+
+# With 100 trials, the price at C% is that of place C. So the prices show where each range should end.
+quotes = {c: quote_of({**sheet, "terms": {"trials": 100, "confidence": c}}) for c in range(1, 100)}
+prices = {c: re.search(r"Net price +(.+) zł", quote)[1] for c, quote in quotes.items()}
+for place, quote in quotes.items():
+    margin = math.ceil(3 * math.sqrt(100 * place * (100 - place)) / 100)
+    has_range = 1 <= place - margin and place + margin <= 100
+    assert ("Another seed" in quote) == has_range == ("Too few trials" not in quote), quote
+    if has_range and place + margin in prices:
+        shown = [prices[at] for at in (place - margin, place, place + margin)]
+        low, net, high = (int(re.sub(r"\D", "", price)) for price in shown)
+        ends = f"{shown[0]} to {shown[2]} zł net."
+        assert f"Another seed could give about {ends}" in quote, quote
+        is_lucky = any(abs(end - net) * 20 > net for end in (low, high))
+        assert (f"The price hangs on the seed: {ends}" in quote) == is_lucky, quote
 
 sheet = make_sheet(2000, 50, 50, trials=10_000)
 quote = quote_of(sheet)
