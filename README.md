@@ -40,6 +40,12 @@ It's laid out for 80 by 24 or larger. Changes are saved as you make them.
 | t | Set the project's name, day rate, VAT, confidence, trials and seed |
 | x, u, ?, q | Export, undo, list the keys, quit |
 
+## A lucky price
+The export gives a luck range among its assumptions: the net prices that another seed could give. If either end is more than 5% from the price, the screen's last row and the export warn that the price hangs on the seed. That's usual when a large risk's chance and the confidence add up to about 100%, and then more trials don't help. If there are too few trials to give a range, they warn of that instead.
+
+## A sheet that can't be saved
+If another lead has changed the file, or a save fails, the screen says NOT SAVED. When the program then ends, by q, Ctrl-C, SIGTERM or a closed terminal, it writes your sheet to a new file in the working folder, such as portal.rescue.json or portal.rescue-2.json, and names it. Open that like any other sheet. If it can't be written either, the sheet is printed as JSON.
+
 ## What's proved, and where each proof stops
 These hold for every sheet. They're about calls that finish, and don't show that the program never panics or runs out of memory.
 
@@ -49,16 +55,19 @@ These hold for every sheet. They're about calls that finish, and don't show that
 | Tasks in the price | They're just the tasks with no feature, or with one that's on. | Which tasks the screen dims, and where the export lists them. |
 | A trial | Its total is its tasks' efforts, each between its low and high, plus the growth of every task that's marked with a risk that struck. So a risk never strikes only some of its tasks. A growth is the risk's impact on that task's effort, to the nearest hundredth. A risk with a 30% chance strikes on 30 of each 100 values that its roll can have. | That rolls are even and independent, so that risks do strike that often, and that efforts follow the triangular distribution. test/model.py compares the program with an independent simulation. |
 | The price | The quoted effort is the least that's enough for the whole project in the chosen share of the trials. The net price is the least that pays for that share. VAT is its percentage of the net price, to the nearest grosz, and the gross price is their sum. | The histogram: its counts, its bars, and that its colors part at the quoted effort. |
+| The luck range | It contains the net price. Its ends are the net prices of the totals at the two places that NOTES.md gives, and there's no range just when one of those is outside the trials. A quote has the warning of too few trials just then, and the warning about the seed just when an end is more than 5% from the price. | The wording, where the export puts the range and the warning, and that the screen shows the warning in full. |
 | What a row adds | Switching a feature, deleting a risk or setting its chance to 0 moves the net price by exactly what that row is said to add. The risks' share of the price is what it would lose with no risks, and no one risk adds more than that. Each risk and feature has one amount, and the dearest risk comes first. No amount of money that's shown or exported is negative. | That each figure is written correctly and beside its own row, and that a chosen risk lights up just its own tasks. |
-| Row order | With the same terms and seed, reordering the tasks, risks and features changes no trial's total, nor the effort, the price, the VAT or anything that a row adds. | That it changes no byte of the export, and that the order of one task's marks doesn't matter. |
+| Row order | With the same terms and seed, reordering the tasks, risks and features changes no trial's total, nor the effort, the price, the luck range, the VAT or anything that a row adds. | That it changes no byte of the export, and that the order of one task's marks doesn't matter. |
 | A change | It alters only its own rows or the terms, except that tasks follow a renamed risk or feature, and lose the mark of a deleted risk. It's refused just when the sheet wouldn't be valid, and then nothing changes. | That each key and form asks for the right change, to the chosen row. src/app.tests compares the keys with a plain model. |
 | Undo | Each undo gives back the sheet as it was before the latest change, as far as the start of the session. After any change or undo, the quote that's kept for the screen is that of the current sheet. | That u undoes once, and that the screen draws that quote. |
-| Saving | Only a save or an export changes a file. A changed sheet counts as saved only once a write of it has succeeded, and autosave leaves it either saved or with a warning. A save writes on condition that the file holds what this program read, wrote or tried to write. | That autosave runs after every key and that its warning is shown. Saving at exit, a hangup, a full disk, a failed sync, a power cut, and several leads saving at once. |
+| Saving | Only a save, a rescue or an export changes a file. A changed sheet counts as saved only once a write of it has succeeded, and autosave leaves it either saved or with a warning. A save writes on condition that the file holds what this program read, wrote or tried to write. | That autosave runs after every key and that its warning is shown. Saving at exit, a hangup, a full disk, a failed sync, a power cut, and several leads saving at once. |
+| A rescue | Its only write is one that's refused if anything has that name. If it succeeds, it wrote the sheet to the file that it names. It's tried whenever the save at exit fails, and otherwise only if a check doesn't find the sheet in its file. The JSON is printed just when the rescue fails. | That check, and that each ending reaches the save at exit, even while the program is busy. The files' names, the message, the exit code, and several leads ending at once. |
 | Exporting | An export writes the document that's made from the current sheet, after a check that the file isn't the sheet's. Unless it's told to replace the file, it writes on condition that there's no other text there. | What the document says: its terms, its price and its tables. That the check knows the sheet by any name, that only y tells it to replace, and several leads exporting at once. |
 
 ## What's checked as it runs
 - The ranges of numbers, that low ≤ likely ≤ high, and the rules of a valid sheet, at every load and change.
 - That a change is about a row that exists.
-- That nobody else has changed the sheet's file, just before each save. Another program, such as an editor, could still write between that check and the save, and what it wrote would be lost. The same goes for an export.
+- That nobody else has changed the sheet's file, just before each save. Another program, such as an editor, could still write between that check and the save, and what it wrote would be lost, since no backups are kept. The same goes for an export.
+- That nothing has a rescue file's name. The disk checks that as it gives the name. One with neither hard links nor a rename that refuses to replace, such as some shared folders, is checked just before, so there another program's file could arrive in between.
 
-[NOTES.md](NOTES.md) has the open questions and the smaller rules.
+[NOTES.md](NOTES.md) has the open question and the smaller rules.
