@@ -70,6 +70,7 @@ fn save_or_rescue(path: Path, stem: Str, edit file: SheetFile, opened: Sheet, cu
   claim current == opened
     or sheet_file.is_at(path, current) returned true
     or rescue(current, stem) called
+  claim fails == (SheetFile.save failed _)
   claim if fails { rescue(current, stem) called } else { file.holds(current) }
   claim before rescue(_, _) { SheetFile.save failed _ or sheet_file.is_at returned false }
   claim (Console.print called) == (rescue failed _)
