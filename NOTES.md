@@ -1,8 +1,5 @@
 # Notes
 
-## Open questions
-- **Should a lead with no changes get a rescue file too?** They don't. Rule 9 is taken to be about a lead's own work, so it leaves out a sheet that ends just as it was opened and has nothing to save. Otherwise a lead who only looked, or undid everything, would leave a file whenever another lead had worked on the sheet meanwhile.
-
 ## What must always hold
 1. The same sheet and seed always give the same quote, whatever order the rows are in.
 2. In a trial, a shared risk strikes all of its tasks or none of them.
@@ -12,7 +9,10 @@
 6. Nobody's estimates are lost or overwritten without a word.
 7. A luck range contains the net price, and doesn't depend on row order.
 8. A rescue never replaces or alters anything that's already there.
-9. After q, Ctrl-C, SIGTERM or a closed terminal, the sheet as it stood is in its own file or a rescue file, so long as the working folder can be written.
+9. After q, Ctrl-C, SIGTERM or a closed terminal, the sheet as it stood is in its own file or a rescue file, so long as the working folder can be written. A lead with no changes gets no rescue file.
+10. Whichever options a client picks, the offer's net total pays for the whole project in at least the chosen share of the trials.
+11. The client's document gives no estimate, effort, day rate, risk, confidence, seed or warning, and names no work that isn't offered. Row order changes no byte of it.
+12. The client's name, the date, the rounding step and "Offer when off" change no byte of the firm's quote.
 
 ## Other rules
 - Effort is in person-days, to a hundredth. Each task's effort and each risk's growth of it round to the nearest hundredth.
@@ -40,5 +40,18 @@
 - No backups are kept, so an editor's save between this program's check and its write may be lost.
 - A link in the working folder can't lead out of it. Name such a sheet by its own path.
 - Undo goes back to the start of the session.
-- The export is for the firm. It's in English, and shows every estimate and the day rate.
+- The quote's export is for the firm. It's in English, and shows every estimate and the day rate.
 - An export goes to the working folder unless `--quote` names a file, which can't be a pipe or a device. It asks before it replaces a different file, and never replaces the sheet. A new sheet can't be exported until its first change is saved.
+
+### The offer
+- The base is the work that's in the price. An option is a feature that's off, has tasks and is set to "Offer when off", as it is by default. A pick is any set of options, or none, and its quoted price is the sheet's net price with those switched on.
+- The features table has an Offer column while any feature is set to no.
+- With more than ten options, the offer is refused, and `--print-offer` exits with 1.
+- The client's name and the "valid until" date may be empty, and are by default. The date is a real one, as YYYY-MM-DD, and may be past. The rounding step is 1 to 100 000 whole złoty, and 100 by default.
+- The base's net price is the sheet's, rounded up to a multiple of the step. An option's is the most that it raises the quoted price of any pick that lacks it, rounded up likewise. Each has its own VAT and gross price, and a pick's total is the sum of the base's and its options'.
+- A pick's confidence is the share of trials in which its net total pays for all of its work, rounded down to a whole percentage, and 99% at most.
+- If any pick's quote would warn about the seed, the warning is "The offer hangs on the seed." Too few trials have the quote's own warning. Neither blocks anything, or changes the exit code.
+- The offer opens with no ticks, and no key changes the sheet while it's open. It fits 80 by 24 with names of 40 letters, together with NOT SAVED and the warnings.
+- It's priced each time that it opens, within 5 s for 120 tasks, ten options and 10 000 trials.
+- The document is in Polish, with tasks and options sorted by name as in the quote. It leaves out the line of an empty client or date, and its last sentence if there are no options.
+- It's exported by the quote's rules, with `--offer` in place of `--quote`, and never to the quote's file. `--print-offer` can't be combined with `--print`.
