@@ -45,7 +45,7 @@
 
 ### The offer
 - The base is the work that's in the price. An option is a feature that's off, has tasks and is set to "Offer when off", as it is by default. A pick is any set of options, or none, and its quoted price is the sheet's net price with those switched on.
-- The features table has an Offer column while any feature is set to no.
+- The features table marks a feature that's set to no with ✗, whether it's on or off, and its title then explains the mark.
 - With more than ten options, the offer is refused, and `--print-offer` exits with 1.
 - The client's name and the "valid until" date may be empty, and are by default. The date is a real one, as YYYY-MM-DD, and may be past. The rounding step is 1 to 100 000 whole złoty, and 100 by default.
 - The base's net price is the sheet's, rounded up to a multiple of the step. An option's is the most that it raises the quoted price of any pick that lacks it, rounded up likewise. Each has its own VAT and gross price, and a pick's total is the sum of the base's and its options'.

@@ -49,6 +49,13 @@ fn form_dialog(edit form: Form, sheet: Sheet) -> Answer {
       }
     }
 
+    if form.subject is :row(:feature, _) {
+      labeled("Offer when off", () => {
+        choice = if form.offer_when_off { "yes" } else { "no" }
+        ui.checkbox("offer when off", "{choice} (Space changes it)", edit form.offer_when_off)
+      })
+    }
+
     ui.label("Tab next field  Ctrl-U clear it  Enter accept  Esc cancel", style: ui.theme().muted)
     if ui.is_pressed(:enter) { answer = :accepted }
     if ui.is_pressed(:escape) { answer = :canceled }
@@ -118,7 +125,7 @@ const keys: List<(Text, Text)> = [
   ("[ ]", "move the task up or down"),
   ("Space", "switch the feature on or off"),
   ("+ -", "raise or lower the confidence"),
-  ("t", "terms: name, day rate, VAT, trials, seed"),
+  ("t", "terms: day rate, VAT, trials, client and more"),
   ("x", "export the quote with its assumptions"),
   ("u", "undo"),
   ("q", "quit. Changes are saved as you make them"),

@@ -1,7 +1,7 @@
 import ./driver { Driver, down, quick_portal }
 import ./quote { Quote }
 import ./samples { task }
-import ./sheet { Risk, Task }
+import ./sheet { Feature, Risk, Task, Terms }
 
 const clear = "\x15"
 const escape = "\x1b"
@@ -72,6 +72,44 @@ test "the selection follows a risk that drops in the ranking" {
   driver.press("\t\r\t{clear}0\r")
   expect driver.app.risk == selected and driver.app.selected_risk_rank() > 0
   expect driver.app.book.sheet.risks[selected].chance == 0
+}
+
+const to_client = "t\t\t\t\t\t\t"
+
+test "the terms refuse a bad date or step, and nothing changes" {
+  (typed, complaint) = each(
+    ("\t2027-02-29", "Valid until: enter a real date"),
+    ("\t28.02.2027", "Valid until: enter a real date"),
+    ("\t\t\x150", "Rounding step: enter whole złoty"),
+    ("\t\t\x152,5", "Rounding step: enter whole złoty"),
+    ("\t\t\x15100 001", "Rounding step: enter whole złoty"),
+  )
+  var driver = Driver.new(quick_portal())
+  expect driver.press("{to_client}Żuraw{typed}\r").contains(complaint)
+  expect driver.app.book.sheet == quick_portal()
+}
+
+test "the client and the date are set, cleared and undone" {
+  date = each("2028-02-29", "1999-12-31")
+  var driver = Driver.new(quick_portal())
+  driver.press("{to_client} Żuraw S.A. \t{date}\t{clear}100 000\r")
+  terms = driver.app.book.sheet.terms
+  expect terms.client == "Żuraw S.A." and terms.valid_until?.text() == date
+  expect terms.rounding_step == 100_000
+
+  driver.press("{to_client}{clear}\t{clear} \r")
+  expect driver.app.book.sheet.terms == Terms { ..terms, client: none, valid_until: none }
+  driver.press("u")
+  expect driver.app.book.sheet.terms == terms
+  driver.press("u")
+  expect driver.app.book.sheet == quick_portal()
+}
+
+test "a new feature is offered when off, unless its form says no" {
+  (typed, offer_when_off) = each(("", true), ("\t ", false))
+  var driver = Driver.new(Sheet.empty())
+  driver.press("\t\taApp{typed}\r")
+  expect driver.app.book.sheet.features == [Feature { name: "App", offer_when_off }]
 }
 
 test "? lists the keys" {

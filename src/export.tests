@@ -1,4 +1,5 @@
 import ./samples { SheetPlan, portal, shuffled, toss_up }
+import ./sheet { Feature }
 
 const portal_quote: [u8] = embed "../examples/portal.quote.txt"
 
@@ -7,6 +8,19 @@ test "the example exports as it always has" { expect document(portal()) == porta
 
 test "row order changes no byte of the export" (plan: SheetPlan, order: Int) {
   expect document(shuffled(plan.sheet(), order)) == document(plan.sheet())
+}
+
+test "the offer's settings change no byte of the export" (plan: SheetPlan, other: Terms) {
+  sheet = plan.sheet()
+  terms = Terms {
+    ..sheet.terms,
+    client: other.client,
+    valid_until: other.valid_until,
+    rounding_step: other.rounding_step,
+  }
+
+  features = sheet.features.map(row => Feature { ..row, offer_when_off: not row.offer_when_off })
+  expect document(Sheet.of(terms, sheet.tasks, sheet.risks, features)) == document(sheet)
 }
 
 test "an empty sheet exports" {

@@ -1,10 +1,11 @@
 // The text of a row while it's being edited, and the change that it asks for.
+import time { Date }
 import unicode
 import ./changes { Change }
 import ./numbers { count, days, read_count, read_decimal, zloty }
 import ./sheet {
-  Confidence, DayRate, Days, Estimate, Feature, Impact, Name, Percent, Risk, RowKind, Seed, Sheet,
-  Task, TaskDays, Terms, TrialCount, Zloty,
+  Confidence, DayRate, Days, Estimate, Feature, Impact, Name, Percent, Risk, RoundingStep, RowKind,
+  Seed, Sheet, Task, TaskDays, Terms, TrialCount, Zloty,
 }
 
 pub table Field | title: Str      | expected: Str {
@@ -19,6 +20,9 @@ pub table Field | title: Str      | expected: Str {
   confidence    | "Confidence, %" | "a whole number from 1 to 99"
   trials        | "Trials"        | "a whole number from 1 to 1 000 000"
   seed          | "Seed"          | "a whole number, from 0 to 2^63 - 1"
+  client        | "Client"        | "one line of text, or nothing"
+  valid_until   | "Valid until"   | "a real date as YYYY-MM-DD, or nothing"
+  rounding_step | "Rounding step" | "whole złoty, from 1 to 100 000"
 }
 
 pub data Input { field: Field, text: Text }
@@ -32,6 +36,8 @@ pub data Form {
   // Only a task has these two.
   feature: Name? = none,
   risks: List<Name> = [],
+  // Only a feature has this.
+  offer_when_off: Bool = true,
   // Why the form was last refused.
   complaint: Text = "",
 }
@@ -44,6 +50,9 @@ pub fn Form.for_terms(terms: Terms) -> Form {
     (:confidence, count(terms.confidence)),
     (:trials, count(terms.trials)),
     (:seed, "{terms.seed}"),
+    (:client, terms.client else ""),
+    (:valid_until, terms.valid_until?.text() else ""),
+    (:rounding_step, count(terms.rounding_step)),
   ])
 }
 
@@ -78,7 +87,11 @@ pub fn Form.for_row(sheet: Sheet, kind: RowKind, at: Size) -> Form {
         (:impact, count(risk.impact)),
       ])
     }
-    :feature => form_of(subject, [(:row_name, sheet.features[at].name)])
+    :feature => {
+      feature = sheet.features[at]
+      form = form_of(subject, [(:row_name, feature.name)])
+      Form { ..form, offer_when_off: feature.offer_when_off }
+    }
   }
 }
 
@@ -94,8 +107,9 @@ pub fn Form.change(self, sheet: Sheet) -> Change {
     :row(:task, at) =>
       :put_task(at, Task { name, days: @estimate(), feature: @feature, risks: @risks })
     :row(:risk, at) => :put_risk(at, @risk(name))
-    :row(:feature, none) => :put_feature(none, Feature { name })
-    :row(:feature, some(at)) => :put_feature(at, Feature { ..sheet.features[at], name })
+    :row(:feature, none) => :put_feature(none, Feature { name, offer_when_off: @offer_when_off })
+    :row(:feature, some(at)) =>
+      :put_feature(at, Feature { ..sheet.features[at], name, offer_when_off: @offer_when_off })
   }
 }
 
@@ -107,6 +121,9 @@ fn Form.terms(self, project: Name) -> Terms {
     confidence: Confidence.of(@whole(:confidence)) else fail Field.confidence,
     trials: TrialCount.of(@whole(:trials)) else fail Field.trials,
     seed: Seed.of(@whole(:seed)) else fail Field.seed,
+    client: @optional(:client, typed => Name.of(typed)),
+    valid_until: @optional(:valid_until, typed => Date.parse(typed)),
+    rounding_step: RoundingStep.of(@whole(:rounding_step)) else fail Field.rounding_step,
   }
 }
 
@@ -135,6 +152,13 @@ fn Form.decimal<D: Decimal>(self, field: Field) -> D {
 }
 
 fn Form.whole(self, field: Field) -> Int { read_count(@text(field)) else fail field }
+
+// Returns none if the field was left empty.
+fn Form.optional<T: Owned>(self, field: Field, parse: fn(Str) -> T?) -> T? {
+  text = @text(field)
+  typed = unicode.trim(text)
+  if typed.is_empty() { none } else { some(parse(typed) else fail field) }
+}
 
 fn Form.text(self, field: Field) -> Text {
   @inputs.first_where(input => input.field == field)?.text else panic("the form has that field")

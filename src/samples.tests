@@ -42,7 +42,7 @@ pub type SheetPlan {
   risk_count: RiskCount,
   risks: [(Percent, Impact); max_risks],
   feature_count: FeatureCount,
-  switches: [Bool; max_features],
+  switches: [(Bool, Bool); max_features],
 }
 
 pub fn SheetPlan.sheet(self) -> Sheet {
@@ -51,8 +51,11 @@ pub fn SheetPlan.sheet(self) -> Sheet {
     Risk { name: "risk {at}", chance, impact }
   })
 
-  features =
-    List.filled_by(@feature_count, at => Feature { name: "feature {at}", is_on: @switches[at] })
+  features = List.filled_by(@feature_count, at => {
+    (is_on, is_withheld) = @switches[at]
+    Feature { name: "feature {at}", is_on, offer_when_off: not is_withheld }
+  })
+
   tasks = List.filled_by(@tasks.size, at => @tasks[at].task("task {at}", risks, features))
   Sheet.of(Terms { ..@terms, trials: @trials }, tasks, risks, features)
 }

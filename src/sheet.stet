@@ -1,6 +1,7 @@
 // What the leads enter: the tasks, the risks that tasks share, the optional features, and the terms
 // of the quote.
 import json { Json }
+import time { Date }
 import unicode
 
 // Effort, in person-days.
@@ -18,6 +19,9 @@ pub type Seed = Int where it >= 0
 
 // The worst trial isn't the worst that can happen, so no number of trials supports 100%.
 pub type Confidence = Int where 1 <= it <= 99
+
+// The offer's net prices are multiples of this many złoty.
+pub type RoundingStep = Int where 1 <= it <= 100_000
 
 pub type Name = Text where is_name(it), "must be one line of text, with no space at either end"
 
@@ -42,7 +46,7 @@ pub data Task {
 // each task that's marked with it.
 pub data Risk { name: Name, chance: Percent, impact: Impact }
 
-pub data Feature { name: Name, is_on: Bool = true }
+pub data Feature { name: Name, is_on: Bool = true, offer_when_off: Bool = true }
 
 pub data Terms {
   project: Name = "New project",
@@ -51,6 +55,10 @@ pub data Terms {
   confidence: Confidence = 80,
   trials: TrialCount = 10_000,
   seed: Seed = 1,
+  // Only the client's offer uses these three.
+  client: Name? = none,
+  valid_until: Date? = none,
+  rounding_step: RoundingStep = 100,
 }
 
 pub type Sheet {
@@ -161,7 +169,7 @@ fn check_distinct(kind: RowKind, names: [Name]) {
 
 pub spec fn is_wanted(task: Task, features: [Feature]) -> Bool {
   name = task.feature else return true
-  features.has(Feature { name, is_on: true })
+  any feature in features { feature.name == name and feature.is_on }
 }
 
 // Returns whether the quote pays for this task.

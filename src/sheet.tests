@@ -47,3 +47,17 @@ test "a file with a bad value or a misspelled field is refused" {
   )
   expect with_task(fields) fails json.Error { .. }
 }
+
+test "a sheet from before there were offers opens with their defaults" {
+  terms = portal().terms
+  expect terms.client is none and terms.valid_until is none and terms.rounding_step == 100
+  expect portal().features.all(feature => feature.offer_when_off)
+}
+
+fn with_terms(fields: Str) -> Sheet { Sheet.from_json(`{"terms":{` + fields + `}}`) }
+
+test "a file has its date as it's typed, and can't have a bad date or step" {
+  expect with_terms(`"valid_until":"2028-02-29"`).to_json().contains(`"2028-02-29"`)
+  fields = each(`"valid_until":"2027-02-29"`, `"rounding_step":0`, `"client":"A\nB"`)
+  expect with_terms(fields) fails json.Error { .. }
+}

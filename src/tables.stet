@@ -91,12 +91,19 @@ const feature_columns = [
   ui.TableColumn { title: "Adds, zł", width: :fit, align: :right },
 ]
 
+// The title explains the mark, since a column for it would leave too little room for the names.
+pub fn features_title(sheet: Sheet) -> Text {
+  are_all_offered = sheet.features.all(feature => feature.offer_when_off)
+  if are_all_offered { "Optional features" } else { "Features (✗ not offered)" }
+}
+
 pub fn features(edit app: App) {
   costs = app.book.quote.features
   selected = ui.table_list("feature", feature_columns, costs.size, app.feature, (row, column) => {
     cost = costs[row]
     box = if cost.feature.is_on { "[x]" } else { "[ ]" }
-    text = if column == 0 { "{box} {cost.feature.name}" } else { zloty(cost.adds) }
+    mark = if cost.feature.offer_when_off { "" } else { "✗ " }
+    text = if column == 0 { "{box} {mark}{cost.feature.name}" } else { zloty(cost.adds) }
     ui.label(
       text,
       style: Style { dim: not cost.feature.is_on },

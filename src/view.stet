@@ -29,7 +29,7 @@ pub fn show(edit app: App) {
       row_keys(edit app, :risk)
     })
 
-    ui.panel("Optional features", width: :weighted(2), () => {
+    ui.panel(tables.features_title(app.book.sheet), width: :weighted(2), () => {
       tables.features(edit app)
       row_keys(edit app, :feature)
       if ui.is_pressed(:char(' ')) { app.switch_feature() }

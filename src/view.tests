@@ -40,6 +40,16 @@ test "Space switches a feature, and the price moves by what it was said to add" 
   expect not driver.press("\t").contains("fell by")
 }
 
+test "the table marks a feature that's set not to be offered, on or off, until that's undone" {
+  var driver = Driver.new(quick_portal())
+  expect has_row(driver.press("\t\t{down}{down}\r"), ["Offer when off", "[x] yes"])
+  expect has_row(driver.press("\t "), ["Offer when off", "[ ] no"])
+  screen = driver.press("\r")
+  expect screen.contains("Features (✗ not offered)") and screen.contains("[x] BLIK payments")
+  expect screen.contains("[ ] ✗ Mobile app") and driver.press(" ").contains("[x] ✗ Mobile app")
+  expect not driver.press("uu").contains("✗") and driver.app.book.sheet == quick_portal()
+}
+
 test "a digit marks the selected task with that risk, or unmarks it" {
   var driver = Driver.new(quick_portal())
   driver.press("21")
