@@ -43,7 +43,7 @@ pub type Quote {
   claim if @luck is some(range) { range.low <= @price.net <= range.high }
 
 // The whole project's effort in each trial.
-fn project_totals(sheet: Sheet) -> List<Days> {
+pub fn project_totals(sheet: Sheet) -> List<Days> {
   Trials.of(sheet.terms).totals(sheet.included_tasks(), sheet.risks)
 }
 

@@ -22,6 +22,19 @@ pub fn toss_up(terms: Terms = Terms {}, impact: Impact = 100) -> Sheet {
   Sheet.of(terms, [task("Work", 100, 100, 100, [risk.name])], [risk], [])
 }
 
+// Each feature is off, and has one task.
+pub fn with_options(count: Size) -> Sheet {
+  features = List.filled_by(count, at => Feature { name: "feature {at}", is_on: false })
+  tasks =
+    List.filled_by(count, at => Task { ..task("task {at}", 1, 2, 9), feature: "feature {at}" })
+  Sheet.of(Terms { trials: 50 }, tasks, [], features)
+}
+
+pub fn switched_on(sheet: Sheet, names: [Text]) -> Sheet {
+  features = sheet.features.map(row => Feature { ..row, is_on: row.is_on or names.has(row.name) })
+  Sheet.of(sheet.terms, sheet.tasks, sheet.risks, features)
+}
+
 type FewTrials = Int where 1 <= it <= 60
 
 const max_risks = 11  // This is more than there are digit keys.
