@@ -29,7 +29,11 @@ fn price_section(terms: Terms, quote: Quote) -> Text {
     ["Gross price", money(quote.price.gross())],
   ]
   prices = unicode.format_table(rows, [:left, :right])
-  if Warning.of(quote) is some(warning) { "{prices}{warning.message()}\n" } else { prices }
+  if Warning.of(quote.price.net, quote.luck) is some(warning) {
+    "{prices}{warning.message()}\n"
+  } else {
+    prices
+  }
 }
 
 fn assumptions(terms: Terms, quote: Quote) -> Text {

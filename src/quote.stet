@@ -104,6 +104,15 @@ pub fn Quote.of(sheet: Sheet) -> Quote {
   Quote { price, spread: sorted, luck, risk_reserve, risks: ranked(risks), features }
 }
 
+// As much of a quote as an offer needs for each pick of its options.
+pub type NetPrice { pub readonly net: Grosze, pub readonly luck: LuckRange? }
+
+pub fn NetPrice.of(terms: Terms, take totals: List<Days>) -> NetPrice {
+  sorted = Spread.of(totals)
+  net = net_price(sorted.effort_at(terms.confidence), terms.day_rate)
+  NetPrice { net, luck: luck_of(terms, sorted) }
+}
+
 fn luck_of(terms: Terms, sorted: Spread) -> LuckRange? {
   proved require sorted.least() >= 0
   spec efforts = sorted.luck_range(terms.confidence)
@@ -194,14 +203,14 @@ fn price_of(terms: Terms, totals: [Days]) -> Price {
 }
 
 // Rounds up to a grosz, so that the price pays for all of the effort.
-fn net_price(effort: Days, day_rate: DayRate) -> Grosze {
+pub fn net_price(effort: Days, day_rate: DayRate) -> Grosze {
   claim pays_for(result, effort, day_rate) and not pays_for(result - 1, effort, day_rate)
 
   (i128(effort.units) * day_rate.units + 99).floor_div(100)
 }
 
 // As on a Polish invoice, half a grosz rounds up.
-fn vat_on(net: Grosze, vat: Percent) -> Grosze {
+pub fn vat_on(net: Grosze, vat: Percent) -> Grosze {
   claim is_rounded_percent(result, net, vat)
 
   (net * vat + 50).floor_div(100)

@@ -22,6 +22,27 @@ pub fn toss_up(terms: Terms = Terms {}, impact: Impact = 100) -> Sheet {
   Sheet.of(terms, [task("Work", 100, 100, 100, [risk.name])], [risk], [])
 }
 
+// The example with all of its features off.
+pub fn bare_portal() -> Sheet {
+  sheet = portal()
+  features = sheet.features.map(feature => Feature { ..feature, is_on: false })
+  Sheet.of(sheet.terms, sheet.tasks, sheet.risks, features)
+}
+
+// At 80% confidence, neither feature's risk is likely enough to count alone, but the two are.
+pub fn bank_and_courier(terms: Terms = Terms {}, bank_chance: Percent = 15) -> Sheet {
+  tasks = [
+    task("Core", 100, 100, 100),
+    Task { ..task("Bank link", 20, 20, 20, ["Late bank"]), feature: "Bank" },
+    Task { ..task("Courier link", 20, 20, 20, ["Late courier"]), feature: "Courier" },
+  ]
+  risks = [
+    Risk { name: "Late bank", chance: bank_chance, impact: 100 },
+    Risk { name: "Late courier", chance: 15, impact: 100 },
+  ]
+  Sheet.of(terms, tasks, risks, ["Bank", "Courier"].map(name => Feature { name, is_on: false }))
+}
+
 // Each feature is off, and has one task.
 pub fn with_options(count: Size) -> Sheet {
   features = List.filled_by(count, at => Feature { name: "feature {at}", is_on: false })

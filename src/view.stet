@@ -40,7 +40,8 @@ pub fn show(edit app: App) {
   status_line(app)
   sheet_keys(edit app)
   dialogs.show(edit app)
-  if Warning.of(app.book.quote) is some(warning) { bottom_line(warning.message()) }
+  quote = app.book.quote
+  if Warning.of(quote.price.net, quote.luck) is some(warning) { bottom_line(warning.message()) }
 }
 
 fn row_keys(edit app: App, kind: RowKind) {
