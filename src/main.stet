@@ -12,6 +12,7 @@ import terminal
 import extra/term_ui as ui
 import ./app { App }
 import ./export
+import ./pricing { Pricing }
 import ./quote_file
 import ./rescue_file { rescue }
 import ./sheet { Sheet }
@@ -24,9 +25,10 @@ claim never uses files except [files.read, SheetFile.save, rescue, quote_file.ex
 // Turns the estimates in SHEET into a fixed price. Changes are saved there as they're made.
 data Options {
   sheet: cli.File,
-  quote: cli.File?,  // where x exports to (default: NAME.quote.txt in the working folder)
-  print: Bool,       // print the quote, and don't open the screen
-}
+  quote: cli.File?,   // where x exports to (default: NAME.quote.txt in the working folder)
+  print: Bool,        // print the quote, and don't open the screen
+  print_offer: Bool,  // print the client's offer, and don't open the screen
+} where not (print and print_offer), "--print-offer can't be combined with --print"
 
 Options is cli.Cli { sheet as "SHEET" }
 
@@ -125,13 +127,28 @@ fn run_on_screen(path: Path, stem: Str, quote_path: Path, file: SheetFile) -> ui
   ending
 }
 
-fn print_quote(file: SheetFile) {
+fn check_exists(file: SheetFile) {
   if not file.exists() {
     fail Failure { message: "can't read the sheet: there's no such file" }
   }
+}
 
+fn print_quote(file: SheetFile) {
+  check_exists(file)
   io.write_stdout(export.document(file.saved)) catch e {
     fail Failure { message: "can't print the quote: {e}" }
+  }
+}
+
+fn print_offer(file: SheetFile) {
+  check_exists(file)
+  priced = Pricing.of(file.saved) catch e { fail Failure { message: e.message() } }
+  io.write_stdout(priced.offer.document()) catch e {
+    fail Failure { message: "can't print the offer: {e}" }
+  }
+
+  if priced.warning is some(warning) {
+    Log.line("estimate: {system.unquoted_line(warning.offer_message())}")
   }
 }
 
@@ -140,6 +157,11 @@ fn run(options: Options) -> u8 {
   file = open(path)
   if options.print {
     print_quote(file)
+    return 0
+  }
+
+  if options.print_offer {
+    print_offer(file)
     return 0
   }
 

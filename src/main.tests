@@ -4,6 +4,8 @@ import sockets { FakeSignals }
 import system { FakeDisk, FakeEnv, FakeLog, FakeStdin, FakeStdout }
 import tasks
 import unix { FakeTerminal }
+import ./changes { changed }
+import ./samples { bank_and_courier, with_options }
 
 fn disk_with_sheet() -> FakeDisk {
   var disk = FakeDisk.new()
@@ -220,4 +222,39 @@ test "an export doesn't take a new sheet's file by any name, before or after its
   Env.arguments = ["new.json", "--quote", make_alias(each(Alias.all))]
   Stdin.after(1s, each("x+q", "+xq", "+xyq"))
   expect main() == 0 and open("new.json").saved.terms.confidence == 81
+}
+
+fn put_sheet(contents: Sheet) { Fs.files["sheet.json"] = contents.to_json().into_bytes() }
+
+fn main_with(arguments: Str) -> u8 {
+  run_as_written()
+  Env.arguments = arguments.words().map(word => Text(word))
+  main()
+}
+
+test "--print-offer needs no terminal, and warns on standard error alone" {
+  (trials, warning) =
+    each((10_000, "The offer hangs on the seed."), (39, "Too few trials for this confidence."))
+  lucky = bank_and_courier(sheet.Terms { trials }, bank_chance: 20)
+  put_sheet(lucky)
+  Terminal.attached = false
+  expect main_with("sheet.json --print-offer") == 0 and Log.lines == ["estimate: {warning}"]
+  expect Stdout.out == Pricing.of(lucky).offer.document() and Fs.files.keys() == ["sheet.json"]
+}
+
+test "--print-offer needs the sheet, and can't be combined with --print" {
+  expect main_with("missing.json --print-offer") == 1
+  expect main_with("sheet.json --print-offer --print") == 2 and Stdout.out.is_empty()
+}
+
+test "eleven options stop --print-offer but not --print, until one has no tasks" {
+  put_sheet(with_options(11))
+  expect main_with("sheet.json --print-offer") == 1 and Stdout.out.is_empty()
+  expect Log.lines == ["estimate: an offer can have ten options at most, and this sheet has 11"]
+  expect main_with("sheet.json --print") == 0
+
+  Stdout.out.clear()
+  put_sheet(changed(with_options(11), :remove(:task, 7)))
+  expect main_with("sheet.json --print-offer") == 0
+  expect Stdout.out.utf8_lossy().count("OPCJA") == 10 and not Stdout.out.contains("feature 7")
 }

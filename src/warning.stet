@@ -29,3 +29,11 @@ pub fn Warning.message(self) -> Text {
     :too_few_trials => "Too few trials for this confidence."
   }
 }
+
+// For an offer, one of whose picks has this warning.
+pub fn Warning.offer_message(self) -> Text {
+  match self {
+    :hangs_on_seed(_) => "The offer hangs on the seed."
+    :too_few_trials => @message()
+  }
+}
