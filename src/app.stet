@@ -2,6 +2,7 @@
 import ./changes { Change, FeatureHasTasks }
 import ./forms { Field, Form }
 import ./numbers { money }
+import ./open_offer { OpenOffer }
 import ./quote { Grosze }
 import ./sheet { Confidence, Feature, Problem, RowKind, Sheet, Terms }
 import ./workbook { Workbook }
@@ -15,6 +16,9 @@ pub data App {
   task: Size = 0,
   risk: Size = 0,
   feature: Size = 0,
+  // The offer, while it's open, and its selected option.
+  offer: OpenOffer? = none,
+  option: Size = 0,
   dialog: Dialog? = none,
   export_request: ExportRequest? = none,
   // What the last key did, or why it did nothing.
@@ -105,6 +109,14 @@ pub fn App.undo(edit self) {
   }
 
   @keep_selections_in_lists()
+}
+
+pub fn App.open_offer(edit self) {
+  @option = 0
+  @offer = OpenOffer.of(@book.sheet) catch e {
+    @notice = "Not opened: {e.message()}."
+    return
+  }
 }
 
 pub fn App.edit_selected(edit self, kind: RowKind) {

@@ -127,6 +127,7 @@ const keys: List<(Text, Text)> = [
   ("+ -", "raise or lower the confidence"),
   ("t", "terms: day rate, VAT, trials, client and more"),
   ("x", "export the quote with its assumptions"),
+  ("o", "open the client's offer"),
   ("u", "undo"),
   ("q", "quit. Changes are saved as you make them"),
 ]

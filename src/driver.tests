@@ -23,6 +23,10 @@ pub fn Driver.frame_after(edit self, keys: Str) -> Frame {
 // Returns the text on the screen afterward.
 pub fn Driver.press(edit self, keys: Str) -> ignorable Text { @frame_after(keys).text() }
 
+pub fn has_row(screen: Str, cells: [Str]) -> Bool {
+  screen.lines().any(line => cells.all(cell => line.contains(cell)))
+}
+
 // Has G, Y or R for each character that's green, yellow or red, and a dot for any other color.
 // Spaces are left as they are.
 pub fn color_letters(row: [Run]) -> Text {

@@ -6,10 +6,13 @@ import ./chart
 import ./dialogs
 import ./forms { Form }
 import ./numbers { count, money, total_days }
+import ./offer_view
 import ./sheet { RowKind }
 import ./tables
 import ./warning { Warning }
 import ./workbook { Workbook }
+
+pub const highlight = Style { color: :yellow, bold: true }
 
 pub fn show(edit app: App) {
   ui.intercept_keys(_ => {
@@ -37,8 +40,9 @@ pub fn show(edit app: App) {
   })
 
   quote_panel(app.book)
-  status_line(app)
+  status_line(app, key_hints())
   sheet_keys(edit app)
+  if app.offer is not none { offer_view.show(edit app) }
   dialogs.show(edit app)
   quote = app.book.quote
   if Warning.of(quote.price.net, quote.luck) is some(warning) { bottom_line(warning.message()) }
@@ -67,18 +71,23 @@ fn sheet_keys(edit app: App) {
   if ui.is_pressed(:char('+')) or ui.is_pressed(:char('=')) { app.step_confidence(1) }
   if ui.is_pressed(:char('-')) { app.step_confidence(-1) }
   if ui.is_pressed(:char('t')) { app.dialog = :form(Form.for_terms(app.book.sheet.terms)) }
+  if ui.is_pressed(:char('o')) { app.open_offer() }
   if ui.is_pressed(:char('?')) { app.dialog = :help }
   if ui.is_pressed(:char('x')) { app.export_request = :keeping_old }
   if ui.is_pressed(:char('u')) { app.undo() }
   if ui.is_pressed(:char('q')) { ui.quit() }
 }
 
-fn status_line(app: App) {
+pub fn status_line(app: App, hints: Str) {
   if app.save_problem is some(problem) {
     ui.text("NOT SAVED: {problem}. Quitting keeps a rescue copy.", style: ui.theme().error)
   }
 
   if not app.notice.is_empty() { return ui.text(app.notice, style: Style { bold: true }) }
+  ui.label(hints, style: ui.theme().muted)
+}
+
+fn key_hints() -> Text {
   own_key = if ui.has_focus("task") {
     "1-9 risks  "
   } else if ui.has_focus("feature") {
@@ -87,17 +96,13 @@ fn status_line(app: App) {
     ""
   }
 
-  ui.label(
-    "? keys  Tab next  a add  Enter edit  {own_key}t terms  x export  q quit",
-    style: ui.theme().muted,
-  )
+  "? keys  Tab next  a add  Enter edit  {own_key}t terms  x export  q quit"
 }
 
 // The first copy makes room. The second floats over it, so that a tall dialog can't hide it.
 fn bottom_line(message: Str) {
-  style = Style { color: :yellow, bold: true }
-  ui.text(message, style: style)
-  ui.overlay(:bottom_left, width: :fill, () => ui.text(message, style: style))
+  ui.text(message, style: highlight)
+  ui.overlay(:bottom_left, width: :fill, () => ui.text(message, style: highlight))
 }
 
 fn quote_panel(book: Workbook) {
@@ -113,7 +118,7 @@ fn quote_panel(book: Workbook) {
 fn figures(book: Workbook) {
   terms = book.sheet.terms
   price = book.quote.price
-  figure("Net price at {terms.confidence}%", money(price.net), Style { color: :yellow, bold: true })
+  figure("Net price at {terms.confidence}%", money(price.net), highlight)
   figure("  of it, risks", money(book.quote.risk_reserve))
   figure("VAT {terms.vat}%", money(price.vat))
   figure("Gross price", money(price.gross()), Style { bold: true })
@@ -121,7 +126,7 @@ fn figures(book: Workbook) {
   figure("Day rate", money(terms.day_rate.units))
 }
 
-fn figure(title: Str, value: Str, style: Style = Style {}) {
+pub fn figure(title: Str, value: Str, style: Style = Style {}) {
   ui.row(gap: 2, style: style, () => {
     ui.label(title, width: :fill)
     ui.label(value)

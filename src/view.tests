@@ -1,11 +1,7 @@
-import ./driver { Driver, color_letters, down, quick_portal }
+import ./driver { Driver, color_letters, down, has_row, quick_portal }
 import ./quote { Quote }
 import ./samples { SheetPlan, portal, task, toss_up }
 import ./sheet { Risk, Sheet, Terms }
-
-fn has_row(screen: Str, cells: [Str]) -> Bool {
-  screen.lines().any(line => cells.all(cell => line.contains(cell)))
-}
 
 test "the screen shows the sheet, and the same figures as the export" {
   var driver = Driver.new(portal())

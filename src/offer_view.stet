@@ -1,0 +1,57 @@
+// The offer on the screen, where a lead tries a client's pick.
+import extra/term_ui as ui
+import extra/tui { Style }
+import ./app { App }
+import ./numbers { money }
+import ./open_offer { OpenOffer }
+import ./picks { has_option }
+import ./view { figure, highlight, status_line }
+
+// It fills the screen, but as a dialog, so that the tables behind it keep their focus and places.
+pub fn show(edit app: App) {
+  title = "Offer: {app.book.sheet.terms.project}"
+  ui.dialog("offer", title, width: :fill, height: :fill, () => {
+    if edit app.offer is some(open) {
+      prices(edit open, edit app.option)
+      ui.separator()
+      totals(open)
+    }
+
+    status_line(app, "Up, Down choose  Space tick  Esc close  q quit")
+    if ui.is_pressed(:escape) { app.offer = none }
+    if ui.is_pressed(:char('q')) { ui.quit() }
+  })
+}
+
+fn prices(edit open: OpenOffer, edit selected: Size) {
+  offer = open.priced.offer
+  line("", "Net price", ui.theme().muted)
+  line("    Base", money(offer.base.charge.net))
+
+  options = offer.options
+  if options.is_empty() {
+    return ui.label("    There are no options.", style: ui.theme().muted)
+  }
+
+  selected = ui.list("option", options.size, selected, height: :at_most(options.size), at => {
+    box = if has_option(open.ticked, at) { "[x]" } else { "[ ]" }
+    figure("{box} {options[at].name}", money(options[at].item.charge.net))
+  })
+
+  if ui.is_pressed(:char(' ')) { open.toggle(selected) }
+}
+
+fn totals(open: OpenOffer) {
+  total = open.priced.total(open.ticked)
+  line("Net total", money(total.net), highlight)
+  line("Gross total", money(total.gross()), Style { bold: true })
+  line("Confidence", "{open.confidence}%")
+
+  // Too few trials are the sheet's own warning too, and that stays on the screen's last row.
+  if open.priced.warning is some(warning) and warning is :hangs_on_seed(_) {
+    ui.text(warning.offer_message(), style: highlight)
+  }
+}
+
+// The space lines the value up with the list's, which keeps a column for its scroll bar.
+fn line(title: Str, value: Str, style: Style = Style {}) { figure(title, "{value} ", style) }
