@@ -12,15 +12,15 @@ import terminal
 import extra/term_ui as ui
 import ./app { App }
 import ./export
+import ./export_file
 import ./pricing { Pricing }
-import ./quote_file
 import ./rescue_file { rescue }
 import ./sheet { Sheet }
 import ./sheet_file { SheetFile }
 import ./view
 
 // Only a save, a rescue or an export changes a file, and each of those has claims of its own.
-claim never uses files except [files.read, SheetFile.save, rescue, quote_file.export_if_asked]
+claim never uses files except [files.read, SheetFile.save, rescue, export_file.export_if_asked]
 
 // Turns the estimates in SHEET into a fixed price. Changes are saved there as they're made.
 data Options {
@@ -107,7 +107,7 @@ fn run_on_screen(path: Path, stem: Str, quote_path: Path, file: SheetFile) -> ui
         // After a signal, the keys that are still waiting are dropped.
         ui.intercept_keys(_ => not tasks.yield_now())
         view.show(edit draft.app)
-        quote_file.export_if_asked(edit draft.app, quote_path, path, not draft.file.exists())
+        export_file.export_if_asked(edit draft.app, quote_path, path, not draft.file.exists())
         autosave(path, edit draft)
       })
     })
@@ -168,7 +168,7 @@ fn run(options: Options) -> u8 {
   quote_path: Path = if options.quote is some(named) {
     named.path()
   } else {
-    "./{quote_file.default_name(options.sheet.text())}"
+    "./{export_file.default_name(options.sheet.text())}"
   }
 
   // The screen handles these signals while it's open. Once it has closed, one such as a second
