@@ -2,5 +2,5 @@ stet 55 sha384:26ddffcae810c9e652173bd82c143449b901fbec22662ef3d37be99e9c436ea6b
 
 // All that this program may access. If its code needs more, stet check says what to add.
 limits src/main.stet
-  may edit $1, $--quote, .
+  may edit $1, $--quote, $--offer, .
   only src/sheet_file, src/rescue_file, src/export_file may use files

@@ -7,7 +7,7 @@ import ./quote { Grosze }
 import ./sheet { Confidence, Feature, Problem, RowKind, Sheet, Terms }
 import ./workbook { Workbook }
 
-pub type Dialog = form(Form) | help | replace_quote(file: Text)
+pub type Dialog = form(Form) | help | replace_export(file: Text)
 pub type ExportRequest = keeping_old | replacing_old
 
 pub data App {
@@ -117,6 +117,11 @@ pub fn App.open_offer(edit self) {
     @notice = "Not opened: {e.message()}."
     return
   }
+}
+
+// What x exports.
+pub fn App.document_name(self) -> Text {
+  if @offer is none { "quote" } else { "offer" }
 }
 
 pub fn App.edit_selected(edit self, kind: RowKind) {

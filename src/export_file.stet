@@ -1,4 +1,4 @@
-// Exports the quote to a file.
+// Exports what's on the screen to a file: the offer while that's open, and otherwise the quote.
 import file_changes { Snapshot }
 import file_details
 import io
@@ -6,17 +6,27 @@ import ./app { App }
 import ./export
 import ./sheet_file
 
-// The quote that's already in the file may have been sent, so the user is asked before it's lost.
-pub fn export_if_asked(edit app: App, quote_path: Path, sheet_path: Path, is_sheet_new: Bool) {
+pub data Paths { sheet: Path, quote: Path, offer: Path }
+
+// What's already in the file may have been sent, so the user is asked before it's lost.
+pub fn export_if_asked(edit app: App, paths: Paths, is_sheet_new: Bool) {
   claim never uses files except [files.read, Snapshot.replace_if_unchanged]
 
-  // What's written is the quote of the sheet as it stands, and it doesn't go in the sheet's file.
+  // What's written is the offer that's open, or else the quote of the sheet as it stands.
   claim before Snapshot.replace_if_unchanged(_, path, text, _) {
-    path == quote_path
-      and text == export.document(old app.book.sheet)
-      and not is_sheet_new
-      and io.is_same_file(quote_path, sheet_path) returned false
-      and io.is_within(quote_path, sheet_path) returned false
+    if old app.offer is some(open) {
+      path == paths.offer and text == open.priced.offer.document()
+    } else {
+      path == paths.quote and text == export.document(old app.book.sheet)
+    }
+  }
+
+  // Neither goes in the sheet's file, and the offer doesn't go in the quote's.
+  claim before Snapshot.replace_if_unchanged(_, path, _, _) {
+    not is_sheet_new
+      and io.is_same_file(path, paths.sheet) returned false
+      and io.is_within(path, paths.sheet) returned false
+      and (old app.offer is none or is_the_quote(path, paths.quote) returned false)
   }
 
   // Unless the user has agreed, it only writes where there's no file, or one with the same text.
@@ -32,19 +42,29 @@ pub fn export_if_asked(edit app: App, quote_path: Path, sheet_path: Path, is_she
     return
   }
 
-  document = export.document(app.book.sheet)
+  (path, document) = if app.offer is some(open) {
+    (paths.offer, open.priced.offer.document())
+  } else {
+    (paths.quote, export.document(app.book.sheet))
+  }
+
   {
-    if is_the_sheet(quote_path, sheet_path) {
-      app.notice = "Not exported: the quote would replace the sheet itself."
+    if is_the_sheet(path, paths.sheet) {
+      app.notice = "Not exported: the {app.document_name()} would replace the sheet itself."
       return
     }
 
-    found = snapshot(quote_path)
+    if app.offer is not none and is_the_quote(path, paths.quote) {
+      app.notice = "Not exported: the offer would go to the quote's file."
+      return
+    }
+
+    found = snapshot(path)
     if request is :keeping_old and found.bytes is some(contents) and contents != document {
-      app.dialog = :replace_quote("{quote_path.display()}")
+      app.dialog = :replace_export("{path.display()}")
     } else {
-      found.replace_if_unchanged(quote_path, document)
-      app.notice = "Exported to {quote_path.display()}."
+      found.replace_if_unchanged(path, document)
+      app.notice = "Exported to {path.display()}."
     }
   } catch e {
     app.notice = "Not exported: {e}"
@@ -56,6 +76,18 @@ fn is_the_sheet(path: Path, sheet_path: Path) -> Bool {
   io.is_same_file(path, sheet_path) or io.is_within(path, sheet_path)
 }
 
+// The quote may have no file yet. Its path may also name a folder, which the offer can be in.
+fn is_the_quote(path: Path, quote_path: Path) -> Bool {
+  (offer, quote) = (destination(path), destination(quote_path))
+  io.is_same_file(offer, quote) or (io.is_within(offer, quote) and io.is_within(quote, offer))
+}
+
+// An export follows a link to a missing file, but `is_within` doesn't. This is only for comparing.
+fn destination(path: Path) -> Path {
+  // A default name is `invalid` here, and an export follows no link that has one.
+  file_details.resolve_link(path) catch io.Error { reason: :invalid, .. } { path }
+}
+
 // Unlike `file_changes.snapshot`, this refuses a pipe or a terminal, whose end might never come.
 fn snapshot(path: Path) -> Snapshot {
   file = file_details.open_regular_file(path) catch io.Error { reason: :missing, .. } {
@@ -65,5 +97,7 @@ fn snapshot(path: Path) -> Snapshot {
   Snapshot { bytes: file.read_all() }
 }
 
-// For "plans/portal.json", this is "portal.quote.txt".
-pub fn default_name(sheet_path: Str) -> Text { "{sheet_file.stem(sheet_path)}.quote.txt" }
+// For "plans/portal.json" and "quote", this is "portal.quote.txt".
+pub fn default_name(sheet_path: Str, document_name: Str) -> Text {
+  "{sheet_file.stem(sheet_path)}.{document_name}.txt"
+}

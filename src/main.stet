@@ -12,7 +12,7 @@ import terminal
 import extra/term_ui as ui
 import ./app { App }
 import ./export
-import ./export_file
+import ./export_file { Paths }
 import ./pricing { Pricing }
 import ./rescue_file { rescue }
 import ./sheet { Sheet }
@@ -26,6 +26,7 @@ claim never uses files except [files.read, SheetFile.save, rescue, export_file.e
 data Options {
   sheet: cli.File,
   quote: cli.File?,   // where x exports to (default: NAME.quote.txt in the working folder)
+  offer: cli.File?,   // where x on the offer exports to (default: NAME.offer.txt there too)
   print: Bool,        // print the quote, and don't open the screen
   print_offer: Bool,  // print the client's offer, and don't open the screen
 } where not (print and print_offer), "--print-offer can't be combined with --print"
@@ -98,7 +99,7 @@ fn rescue_or_print(unsaved: Sheet, stem: Str, reason: LogLine) -> LogLine {
   "can't save the sheet, so it's kept in {name}: {reason}"
 }
 
-fn run_on_screen(path: Path, stem: Str, quote_path: Path, file: SheetFile) -> ui.Ending {
+fn run_on_screen(paths: Paths, stem: Str, file: SheetFile) -> ui.Ending {
   var state = State { app: App.new(file.saved), file }
   var ending = ui.Ending.interrupted, terminal_failure: Failure? = none
   {
@@ -107,8 +108,8 @@ fn run_on_screen(path: Path, stem: Str, quote_path: Path, file: SheetFile) -> ui
         // After a signal, the keys that are still waiting are dropped.
         ui.intercept_keys(_ => not tasks.yield_now())
         view.show(edit draft.app)
-        export_file.export_if_asked(edit draft.app, quote_path, path, not draft.file.exists())
-        autosave(path, edit draft)
+        export_file.export_if_asked(edit draft.app, paths, not draft.file.exists())
+        autosave(paths.sheet, edit draft)
       })
     })
 
@@ -121,7 +122,7 @@ fn run_on_screen(path: Path, stem: Str, quote_path: Path, file: SheetFile) -> ui
   }
 
   // The last changes are saved however the screen ended.
-  save_or_rescue(path, stem, edit state.file, file.saved, state.app.book.sheet)
+  save_or_rescue(paths.sheet, stem, edit state.file, file.saved, state.app.book.sheet)
 
   if terminal_failure is some(failure) { fail failure }
   ending
@@ -152,6 +153,10 @@ fn print_offer(file: SheetFile) {
   }
 }
 
+fn export_path(named: cli.File?, sheet_name: cli.File, document_name: Str) -> Path {
+  named?.path() else "./{export_file.default_name(sheet_name.text(), document_name)}"
+}
+
 fn run(options: Options) -> u8 {
   path = options.sheet.path()
   file = open(path)
@@ -165,16 +170,16 @@ fn run(options: Options) -> u8 {
     return 0
   }
 
-  quote_path: Path = if options.quote is some(named) {
-    named.path()
-  } else {
-    "./{export_file.default_name(options.sheet.text())}"
+  paths = Paths {
+    sheet: path,
+    quote: export_path(options.quote, options.sheet, "quote"),
+    offer: export_path(options.offer, options.sheet, "offer"),
   }
 
   // The screen handles these signals while it's open. Once it has closed, one such as a second
   // Ctrl-C mustn't cut the rescue short.
   ending = sockets.ignore_signals([:int, :term, :hup], () => {
-    run_on_screen(path, sheet_file.stem(options.sheet.text()), quote_path, file)
+    run_on_screen(paths, sheet_file.stem(options.sheet.text()), file)
   })
 
   match ending {

@@ -5,7 +5,7 @@ import system { FakeDisk, FakeEnv, FakeLog, FakeStdin, FakeStdout }
 import tasks
 import unix { FakeTerminal }
 import ./changes { changed }
-import ./samples { bank_and_courier, with_options }
+import ./samples { bank_and_courier, portal, with_options }
 
 fn disk_with_sheet() -> FakeDisk {
   var disk = FakeDisk.new()
@@ -257,4 +257,66 @@ test "eleven options stop --print-offer but not --print, until one has no tasks"
   put_sheet(changed(with_options(11), :remove(:task, 7)))
   expect main_with("sheet.json --print-offer") == 0
   expect Stdout.out.utf8_lossy().count("OPCJA") == 10 and not Stdout.out.contains("feature 7")
+}
+
+const portal_offer: [u8] = embed "../examples/portal.offer.txt"
+
+test "o and x write the example's offer, --print-offer prints it, and the quote stays as it was" {
+  put_sheet(portal())
+  (arguments, exported) =
+    each(("sheet.json", "sheet.offer.txt"), ("sheet.json --offer a.txt", "a.txt"))
+  Stdin.after(1s, "t\t\t\t\t\t\tŻuraw S.A.\t2027-02-28\roxq")
+  expect main_with(arguments) == 0 and Fs.files[exported] == portal_offer and Fs.files.size == 2
+
+  Stdout.out.clear()
+  expect main_with("sheet.json --print-offer") == 0 and Stdout.out == portal_offer
+  Stdout.out.clear()
+  expect main_with("sheet.json --print") == 0 and Stdout.out == export.document(portal())
+  expect Log.lines.is_empty()
+}
+
+test "ticks leave the sheet's file as it was" {
+  contents = bank_and_courier().to_json().replace("\n", "")
+  Fs.files["sheet.json"] = copy contents.bytes
+  Stdin.after(1s, "o \x1b[B ")
+  Stdin.after(2s, "q")
+  expect main_with("sheet.json") == 0 and Stdout.out.contains("270 000,00")
+  expect Fs.files["sheet.json"] == contents and Fs.files.size == 1
+}
+
+test "a save that failed is tried again while the offer is open" {
+  Fs.free_bytes = 0
+  Stdin.after(1s, "+o")
+  code = main_beside(() => {
+    Fs.free_bytes = 1_000_000
+    _ = tasks.sleep(1s)
+    expect Fs.files["sheet.json"].contains(`"confidence": 81`)
+  })
+
+  expect code == 0
+}
+
+test "an offer doesn't take the sheet's file by any name, before or after its first save" {
+  alias = make_alias(each(Alias.all))
+  Stdin.after(1s, each("ox\x1b", "+ox\x1b", "+oxy\x1b"))
+  Stdin.after(2s, "t\t\t\t\x1590\rq")
+  expect main_with("new.json --offer {alias}") == 0 and saved_confidence("new.json") == 90
+}
+
+test "an offer doesn't go to the quote's file by any name, before or after the quote's export" {
+  file_details.make_symlink("a.txt", "link")
+  file_details.make_symlink("link", "chain")
+  (arguments, quote) = each(
+    ("--offer a.txt --quote ./a.txt", "a.txt"),
+    ("--offer link --quote a.txt", "a.txt"),
+    ("--offer a.txt --quote link", "a.txt"),
+    ("--offer chain --quote a.txt", "a.txt"),
+    ("--offer sheet.quote.txt", "sheet.quote.txt"),
+    ("--quote sheet.offer.txt", "sheet.offer.txt"),
+  )
+  Stdin.after(1s, each("ox", "xox"))
+  Stdin.after(2s, "y\x1b")
+  Stdin.after(3s, "xnq")
+  expect main_with("sheet.json {arguments}") == 0 and Stdout.out.contains("quote's")
+  expect Fs.files[quote] == export.document(open("sheet.json").saved)
 }

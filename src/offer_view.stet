@@ -17,7 +17,8 @@ pub fn show(edit app: App) {
       totals(open)
     }
 
-    status_line(app, "Up, Down choose  Space tick  Esc close  q quit")
+    status_line(app, "Up, Down choose  Space tick  x export  Esc close  q quit")
+    if ui.is_pressed(:char('x')) { app.export_request = :keeping_old }
     if ui.is_pressed(:escape) { app.offer = none }
     if ui.is_pressed(:char('q')) { ui.quit() }
   })
