@@ -1,7 +1,10 @@
 // The options that a client can choose among, and the whole project's effort with any pick of them.
-import ./quote { project_totals }
-import ./sheet { Days, Feature, Sheet }
+part proofs/picks
+
+import ./quote { NetPrice, Quote, project_totals }
+import ./sheet { Days, Feature, Name, Sheet, Task, is_wanted }
 import ./trials { Trials, plus }
+import ./work { Work }
 
 pub const max_options = 10
 
@@ -30,8 +33,44 @@ pub type Picks {
   base_totals: List<Days>,
   option_totals: List<List<Days>>,
 }
+  claim @options.size <= max_options and are_options_of(@sheet, @options)
+  claim Work.of(@sheet).has_totals(@base_totals)
+  claim @option_totals.size == @options.size and every at, option in @options {
+    Work.of_feature(@sheet, option).has_totals(@option_totals[at])
+  }
+
+spec fn is_option(sheet: Sheet, feature: Feature) -> Bool {
+  not feature.is_on
+    and feature.offer_when_off
+    and any task in sheet.tasks { task.feature == feature.name }
+}
+
+// Each of the sheet's options is listed once, and nothing else is.
+spec fn are_options_of(sheet: Sheet, options: [Feature]) -> Bool {
+  is_permutation(options, sheet.features.filter(feature => is_option(sheet, feature)))
+}
+
+// What the firm has to build for a client with this pick.
+pub spec fn Picks.work(self, pick: Pick) -> Work { work_with(@sheet, @options, pick) }
+
+spec fn work_with(sheet: Sheet, options: [Feature], pick: Pick) -> Work {
+  tasks = sheet.tasks.filter(task => {
+    is_wanted(task, sheet.features) or is_picked(task.feature, options, pick)
+  })
+
+  Work { ..Work.of(sheet), tasks }
+}
+
+spec fn is_picked(name: Name?, options: [Feature], pick: Pick) -> Bool {
+  any at, option in options {
+    at < max_options and has_option(pick, at) and name == option.name
+  }
+}
 
 pub fn Picks.of(sheet: Sheet) -> Picks {
+  claim fails == (sheet.features.count(feature => is_option(sheet, feature)) > 10)
+  claim if succeeds { result.sheet == sheet }
+
   options = options_of(sheet)
   if options.size > max_options { fail TooManyOptions { count: options.size } }
   option_totals =
@@ -40,6 +79,8 @@ pub fn Picks.of(sheet: Sheet) -> Picks {
 }
 
 fn options_of(sheet: Sheet) -> List<Feature> {
+  claim are_options_of(sheet, result)
+
   offered = sheet.features.filter(feature => {
     not feature.is_on and feature.offer_when_off and not sheet.tasks_of(feature).is_empty()
   })
@@ -51,10 +92,22 @@ pub fn Picks.count(self) -> Size { 1 << @options.size }
 
 // The effort of the base and the picked options together, in each trial.
 pub fn Picks.totals(self, pick: Pick) -> List<Days> {
+  claim @work(pick).has_totals(result)
+
   var totals = copy @base_totals
   for at, added in @option_totals {
+    invariant work_with(@sheet, @options[..at], pick).has_totals(totals)
+
+    proof option_adds_its_tasks(self, pick, at)
     if has_option(pick, at) { totals = plus(totals, added) }
   }
 
   totals
+}
+
+// The pick's quoted price.
+pub fn Picks.price(self, pick: Pick) -> NetPrice {
+  claim @work(pick).has_price(result.net)
+
+  NetPrice.of(@sheet.terms, @totals(pick))
 }

@@ -16,7 +16,7 @@ pub type Pricing {
 pub fn Pricing.of(sheet: Sheet) -> Pricing {
   terms = sheet.terms
   all = Picks.of(sheet)
-  quoted = List.filled_by(all.count(), pick => NetPrice.of(terms, all.totals(pick)))
+  quoted = List.filled_by(all.count(), pick => all.price(pick))
   options = List.filled_by(all.options.size, at => Option {
     name: all.options[at].name,
     item: item(terms, sheet.tasks_of(all.options[at]), greatest_rise(quoted, at)),
@@ -39,7 +39,9 @@ pub fn Pricing.of(sheet: Sheet) -> Pricing {
 // The most that this option raises the price of a pick that lacks it. `quoted` has each pick's
 // price.
 fn greatest_rise(quoted: [NetPrice], at: OptionPosition) -> Grosze {
-  var greatest = quoted[toggled(no_options, at)].net - quoted[no_options].net
+  claim result >= 0
+
+  var greatest: Grosze = 0
   for pick, price in quoted {
     if not has_option(pick, at) {
       greatest = max(greatest, quoted[toggled(pick, at)].net - price.net)
@@ -50,6 +52,8 @@ fn greatest_rise(quoted: [NetPrice], at: OptionPosition) -> Grosze {
 }
 
 fn item(terms: Terms, tasks: [Task], net: Grosze) -> Item {
+  proved require net >= 0
+
   Item {
     tasks: tasks.map(task => task.name).sorted(),
     charge: Charge.of(rounded_up(net, terms.rounding_step), terms.vat),

@@ -106,8 +106,23 @@ pub fn Quote.of(sheet: Sheet) -> Quote {
 
 // As much of a quote as an offer needs for each pick of its options.
 pub type NetPrice { pub readonly net: Grosze, pub readonly luck: LuckRange? }
+  claim @net >= 0
 
 pub fn NetPrice.of(terms: Terms, take totals: List<Days>) -> NetPrice {
+  require totals.size > 0
+  proved require every needed in totals { needed >= 0 }
+  claim result.luck == luck_of(terms, Spread.of(old totals))
+  claim every priced: Work {
+    if priced.terms == terms and priced.has_totals(old totals) { priced.has_price(result.net) }
+  } by {
+    work.percentile_gives_price(
+      priced,
+      old totals,
+      Spread.of(old totals).effort_at(terms.confidence),
+      result.net,
+    )
+  }
+
   sorted = Spread.of(totals)
   net = net_price(sorted.effort_at(terms.confidence), terms.day_rate)
   NetPrice { net, luck: luck_of(terms, sorted) }

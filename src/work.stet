@@ -1,7 +1,7 @@
 // What it means for some work to have a price. The claims on a quote are stated in these terms, and
 // none of this is built into the program.
 import ./changes { unmarked }
-import ./sheet { DayRate, Days, Feature, Risk, Sheet, Task, Terms, is_wanted }
+import ./sheet { DayRate, Days, Feature, Risk, Seed, Sheet, Task, Terms, is_wanted }
 import ./spread { is_percentile }
 import ./trials { drawn, extra, growth, order_changes_no_total, total }
 
@@ -20,6 +20,11 @@ pub spec fn Work.switched(sheet: Sheet, feature: Feature, is_on: Bool) -> Work {
   })
 
   Work { ..Work.of(sheet), tasks }
+}
+
+// This feature's tasks alone.
+pub spec fn Work.of_feature(sheet: Sheet, feature: Feature) -> Work {
+  Work { ..Work.of(sheet), tasks: sheet.tasks.filter(task => task.feature == feature.name) }
 }
 
 pub spec fn Work.without(self, risk: Risk) -> Work {
@@ -169,11 +174,41 @@ pub proof fn deleting_a_risk_spares_the_others(sheet: Sheet, deleted: Sheet, at:
     } by {
       other_risks_have_other_names(sheet, at)
       prove risk.name != sheet.risks[at].name
-      same_amounts_have_one_sum(sheet, deleted, task => growth(seed, risk, task, trial))
+      unmarking_spares_another_risk(sheet, deleted, sheet.risks[at], risk, trial)
     }
+
+    sum_same(
+      deleted.risks,
+      risk => extra(seed, risk, after.tasks, trial),
+      risk => extra(seed, risk, before.tasks, trial),
+    )
+    sum_without(sheet.risks, at, risk => extra(seed, risk, before.tasks, trial))
+    prove before.effort(trial)
+      == after.effort(trial) + extra(seed, sheet.risks[at], before.tasks, trial)
   }
 
   risk_adds_its_extra(sheet, sheet.risks[at])
+}
+
+proof fn unmarking_spares_another_risk(
+  sheet: Sheet,
+  after: Sheet,
+  gone: Risk,
+  kept: Risk,
+  trial: Size,
+) {
+  require kept.name != gone.name, after.features == sheet.features
+  require after.tasks == sheet.tasks.map(task => unmarked(task, gone.name))
+
+  spec seed = sheet.terms.seed
+  claim extra(seed, kept, Work.of(after).tasks, trial)
+    == extra(seed, kept, Work.of(sheet).tasks, trial)
+
+  prove every row, task in sheet.tasks {
+    after.tasks[row].risks.has(kept.name) == task.risks.has(kept.name)
+  }
+
+  same_amounts_have_one_sum(sheet, after, task => growth(seed, kept, task, trial))
 }
 
 proof fn other_risks_have_other_names(sheet: Sheet, at: Size) {
@@ -200,25 +235,67 @@ pub proof fn feature_left_alone(sheet: Sheet, feature: Feature) {
 }
 
 pub proof fn feature_adds_its_tasks(sheet: Sheet, feature: Feature) {
-  spec seed = sheet.terms.seed
-  spec own = sheet.tasks.filter(task => task.feature == feature.name)
+  spec own = Work.of_feature(sheet, feature)
   spec off = Work.switched(sheet, feature, false)
   spec on = Work.switched(sheet, feature, true)
+  claim every trial: Size { on.effort(trial) == off.effort(trial) + own.effort(trial) }
+
+  efforts_add_up(
+    sheet,
+    task => if task.feature == feature.name { false } else { is_wanted(task, sheet.features) },
+    task => task.feature == feature.name,
+    task => if task.feature == feature.name { true } else { is_wanted(task, sheet.features) },
+  )
+}
+
+// Two sets of tasks that don't overlap take the sum of their efforts, whatever risks they share.
+pub proof fn efforts_add_up(
+  sheet: Sheet,
+  is_first: fn(Task) -> Bool,
+  is_second: fn(Task) -> Bool,
+  is_either: fn(Task) -> Bool,
+) {
+  require every task in sheet.tasks {
+    is_either(task) == (is_first(task) or is_second(task))
+      and not (is_first(task) and is_second(task))
+  }
+
+  spec seed = sheet.terms.seed
+  spec first = sheet.tasks.filter(is_first)
+  spec second = sheet.tasks.filter(is_second)
+  spec both = sheet.tasks.filter(is_either)
   claim every trial: Size {
-    on.effort(trial) == off.effort(trial) + total(seed, own, sheet.risks, trial)
+    total(seed, both, sheet.risks, trial)
+      == total(seed, first, sheet.risks, trial) + total(seed, second, sheet.risks, trial)
   } by {
-    feature_splits_a_sum(sheet, feature, task => drawn(seed, task, trial).units)
+    sums_add_up(sheet.tasks, is_first, is_second, is_either, task => drawn(seed, task, trial).units)
     prove every risk in sheet.risks {
-      extra(seed, risk, on.tasks, trial)
-        == extra(seed, risk, off.tasks, trial) + extra(seed, risk, own, trial)
+      extra(seed, risk, both, trial)
+        == extra(seed, risk, first, trial) + extra(seed, risk, second, trial)
     } by {
-      feature_splits_a_sum(sheet, feature, task => growth(seed, risk, task, trial))
+      sums_add_up(
+        sheet.tasks,
+        is_first,
+        is_second,
+        is_either,
+        task => growth(seed, risk, task, trial),
+      )
     }
   }
 }
 
-proof fn feature_splits_a_sum(sheet: Sheet, feature: Feature, amount: fn(Task) -> Int) {
-  claim Work.switched(sheet, feature, true).tasks.sum(amount)
-    == Work.switched(sheet, feature, false).tasks.sum(amount)
-      + sheet.tasks.filter(task => task.feature == feature.name).sum(amount)
+proof fn sums_add_up(
+  tasks: [Task],
+  is_first: fn(Task) -> Bool,
+  is_second: fn(Task) -> Bool,
+  is_either: fn(Task) -> Bool,
+  amount: fn(Task) -> Int,
+) {
+  require every task in tasks {
+    is_either(task) == (is_first(task) or is_second(task))
+      and not (is_first(task) and is_second(task))
+  }
+
+  claim tasks.filter(is_either).sum(amount)
+    == tasks.filter(is_first).sum(amount) + tasks.filter(is_second).sum(amount)
 }
