@@ -10,6 +10,7 @@ pub type OpenOffer {
   pub readonly ticked: Pick,
   pub readonly confidence: Int,
 }
+  claim @confidence == @priced.confidence(@ticked)
 
 pub fn OpenOffer.of(sheet: Sheet) -> OpenOffer {
   priced = Frozen.of(Pricing.of(sheet))

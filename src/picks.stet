@@ -88,7 +88,11 @@ fn options_of(sheet: Sheet) -> List<Feature> {
   offered.sorted_by(feature => feature.name[..])
 }
 
-pub fn Picks.count(self) -> Size { 1 << @options.size }
+pub fn Picks.count(self) -> Size {
+  claim 1 <= result <= 1 << max_options
+
+  1 << @options.size
+}
 
 // The effort of the base and the picked options together, in each trial.
 pub fn Picks.totals(self, pick: Pick) -> List<Days> {
@@ -110,4 +114,13 @@ pub fn Picks.price(self, pick: Pick) -> NetPrice {
   claim @work(pick).has_price(result.net)
 
   NetPrice.of(@sheet.terms, @totals(pick))
+}
+
+// Each pick's price, at the position that's its number.
+pub fn Picks.prices(self) -> List<NetPrice> {
+  claim result.size == @count()
+  claim every pick in 0..@count() { result[pick] == @price(pick) }
+  claim every pick in 0..@count() { @work(pick).has_price(result[pick].net) }
+
+  List.filled_by(@count(), pick => @price(pick))
 }

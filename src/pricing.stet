@@ -1,9 +1,13 @@
 // Prices the client's offer, so that the sum for any pick of options pays for all of its work.
+part proofs/pricing
+
 import ./offer { Charge, Item, Offer, Option }
-import ./picks { OptionPosition, Pick, Picks, has_option, no_options, toggled }
+import ./picks { OptionPosition, Pick, Picks, has_option, max_options, no_options, toggled }
 import ./quote { Grosze, NetPrice, net_price }
 import ./sheet { RoundingStep, Sheet, Task, Terms }
+import ./trials { is_rounded_percent }
 import ./warning { Warning }
+import ./work
 
 // An offer, with what only the firm may know about it.
 pub type Pricing {
@@ -12,34 +16,92 @@ pub type Pricing {
   pub readonly warning: Warning?,
   picks: Picks,
 }
+  claim @offer.options.size == @picks.options.size
+  claim pays_for_every_pick(@offer, @picks)
+
+// Whichever options a client picks, the firm doesn't lose money in more trials than it chose to.
+spec fn pays_for_every_pick(offer: Offer, all: Picks) -> Bool {
+  every pick in 0..all.count() { all.work(pick).is_covered_by(net_total(offer, pick)) }
+}
+
+// What a client gets by adding up the offer's net prices.
+spec fn net_total(offer: Offer, pick: Pick) -> Int {
+  offer.base.charge.net + picked_net(offer.options, pick)
+}
+
+spec fn picked_net(options: [Option], pick: Pick) -> Int {
+  last = options.last() else return 0
+  at = options.size - 1
+  is_picked = at < max_options and has_option(pick, at)
+  picked_net(options[..at], pick) + if is_picked { last.item.charge.net } else { 0 }
+}
 
 pub fn Pricing.of(sheet: Sheet) -> Pricing {
-  terms = sheet.terms
-  all = Picks.of(sheet)
-  quoted = List.filled_by(all.count(), pick => all.price(pick))
-  options = List.filled_by(all.options.size, at => Option {
-    name: all.options[at].name,
-    item: item(terms, sheet.tasks_of(all.options[at]), greatest_rise(quoted, at)),
-  })
+  claim fails == (Picks.of(sheet) fails _)
+  claim if succeeds { result.picks.sheet == sheet }
+  claim if succeeds {
+    result.offer == offer_for(result.picks, result.picks.prices())
+  }
 
-  Pricing {
-    offer: Offer {
-      project: terms.project,
-      client: terms.client,
-      valid_until: terms.valid_until,
-      vat: terms.vat,
-      base: item(terms, sheet.included_tasks(), quoted[no_options].net),
-      options,
-    },
-    warning: quoted.filter_map(price => Warning.of(price.net, price.luck)).first(),
-    picks: all,
+  claim if succeeds { result.warning == first_warning(result.picks.prices()) }
+
+  all = Picks.of(sheet)
+  quoted = all.prices()
+  Pricing { offer: offer_for(all, quoted), warning: first_warning(quoted), picks: all }
+}
+
+// `quoted` has each pick's price.
+fn offer_for(all: Picks, quoted: [NetPrice]) -> Offer {
+  proved require quoted.size == all.count()
+  proved require every pick in 0..all.count() { all.work(pick).has_price(quoted[pick].net) }
+  claim result.options.size == all.options.size and pays_for_every_pick(result, all)
+  claim is_charge_for(result.base.charge, quoted[no_options].net, all.sheet.terms)
+  claim every at in 0..all.options.size {
+    result.options[at].name == all.options[at].name
+      and is_charge_for(result.options[at].item.charge, greatest_rise(quoted, at), all.sheet.terms)
+  }
+
+  terms = all.sheet.terms
+  offer = Offer {
+    project: terms.project,
+    client: terms.client,
+    valid_until: terms.valid_until,
+    vat: terms.vat,
+    base: item(terms, all.sheet.included_tasks(), quoted[no_options].net),
+    options: List.filled_by(all.options.size, at => priced_option(all, quoted, at)),
+  }
+
+  proof covered_rises_pay_for_every_pick(offer, all, quoted)
+  offer
+}
+
+fn priced_option(all: Picks, quoted: [NetPrice], at: OptionPosition) -> Option {
+  require at < all.options.size
+  claim result.name == all.options[at].name
+  claim is_charge_for(result.item.charge, greatest_rise(quoted, at), all.sheet.terms)
+  claim covers_every_rise(result.item.charge.net, quoted, at)
+
+  feature = all.options[at]
+  Option {
+    name: feature.name,
+    item: item(all.sheet.terms, all.sheet.tasks_of(feature), greatest_rise(quoted, at)),
   }
 }
 
-// The most that this option raises the price of a pick that lacks it. `quoted` has each pick's
-// price.
+// Adding this option to a pick that lacks it never raises the price by more than that amount.
+spec fn covers_every_rise(amount: Int, quoted: [NetPrice], at: OptionPosition) -> Bool {
+  every pick in 0..quoted.size {
+    pick < 1 << max_options
+      and if not has_option(pick, at) {
+        toggled(pick, at) < quoted.size
+          and quoted[toggled(pick, at)].net - quoted[pick].net <= amount
+      }
+  }
+}
+
 fn greatest_rise(quoted: [NetPrice], at: OptionPosition) -> Grosze {
-  claim result >= 0
+  claim result >= 0 and covers_every_rise(result, quoted, at)
+  claim result == 0 or not covers_every_rise(result - 1, quoted, at)
 
   var greatest: Grosze = 0
   for pick, price in quoted {
@@ -51,8 +113,17 @@ fn greatest_rise(quoted: [NetPrice], at: OptionPosition) -> Grosze {
   greatest
 }
 
+// The net price is the amount rounded up to a multiple of the step.
+spec fn is_charge_for(charge: Charge, amount: Int, terms: Terms) -> Bool {
+  step = 100 * terms.rounding_step
+  charge.net % step == 0
+    and amount <= charge.net < amount + step
+    and is_rounded_percent(charge.vat, charge.net, terms.vat)
+}
+
 fn item(terms: Terms, tasks: [Task], net: Grosze) -> Item {
   proved require net >= 0
+  claim is_charge_for(result.charge, net, terms)
 
   Item {
     tasks: tasks.map(task => task.name).sorted(),
@@ -64,9 +135,23 @@ fn rounded_up(amount: Grosze, step: RoundingStep) -> Grosze {
   amount + (-amount).floor_mod(100 * step)
 }
 
+fn first_warning(quoted: [NetPrice]) -> Warning? {
+  claim if result is none {
+    every price in quoted { Warning.of(price.net, price.luck) is none }
+  } else {
+    any price in quoted { Warning.of(price.net, price.luck) == result }
+  }
+
+  quoted.filter_map(price => Warning.of(price.net, price.luck)).first()
+}
+
 pub fn Pricing.total(self, pick: Pick) -> Charge {
+  claim result.net == net_total(@offer, pick)
+
   var total = @offer.base.charge
   for at, option in @offer.options {
+    invariant total.net == @offer.base.charge.net + picked_net(@offer.options[..at], pick)
+
     if has_option(pick, at) { total = total.plus(option.item.charge) }
   }
 
@@ -76,8 +161,17 @@ pub fn Pricing.total(self, pick: Pick) -> Charge {
 // The percentage of the trials in which the pick's net total pays for all of its work. As with the
 // sheet's confidence, no number of trials supports 100.
 pub fn Pricing.confidence(self, pick: Pick) -> Int {
+  spec share = 100 * @picks.work(pick).paid_trials(net_total(@offer, pick))
+  claim result == min(share / @picks.sheet.terms.trials, 99)
+
+  // A lead never sees a pick that's less safe than the sheet's own price was meant to be.
+  claim if pick < @picks.count() { result >= @picks.sheet.terms.confidence }
+
   terms = @picks.sheet.terms
   net = @total(pick).net
-  paid = @picks.totals(pick).count(effort => net_price(effort, terms.day_rate) <= net)
+  totals = @picks.totals(pick)
+  paid = totals.count(effort => net_price(effort, terms.day_rate) <= net)
+  proof work.counts_paid_trials(@picks.work(pick), totals, net)
+  prove paid == @picks.work(pick).paid_trials(net)
   min(100 * paid / terms.trials, 99)
 }

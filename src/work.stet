@@ -46,8 +46,13 @@ pub spec fn pays_for(net: Int, effort: Days, day_rate: DayRate) -> Bool {
   effort.units * day_rate.units <= net * 100
 }
 
-spec fn Work.paid_trials(self, net: Int) -> Int {
+pub spec fn Work.paid_trials(self, net: Int) -> Int {
   range_list(0, @terms.trials).count(trial => @effort(trial) * @terms.day_rate.units <= net * 100)
+}
+
+// This net price pays for all of the work in at least the chosen share of the trials.
+pub spec fn Work.is_covered_by(self, net: Int) -> Bool {
+  @terms.confidence * @terms.trials <= 100 * @paid_trials(net)
 }
 
 // This is the least net price that pays for all of the work in the chosen share of the trials.
@@ -75,10 +80,18 @@ pub proof fn percentile_gives_price(work: Work, totals: [Days], effort: Days, ne
     <= totals.count(needed => needed < effort)
 }
 
-proof fn counts_paid_trials(work: Work, totals: [Days], net: Int) {
+pub proof fn counts_paid_trials(work: Work, totals: [Days], net: Int) {
   require work.has_totals(totals)
 
   claim work.paid_trials(net) == totals.count(needed => pays_for(net, needed, work.terms.day_rate))
+}
+
+pub proof fn a_higher_price_covers(work: Work, net: Int, higher: Int) {
+  require work.has_price(net), net <= higher
+
+  claim work.is_covered_by(higher)
+
+  prove work.paid_trials(net) <= work.paid_trials(higher)
 }
 
 pub proof fn more_work_never_costs_less(less: Work, low: Int, more: Work, high: Int) {
