@@ -153,21 +153,26 @@ pub proof fn risk_adds_its_extra(sheet: Sheet, risk: Risk) {
   claim every trial: Size {
     work.effort(trial)
       == work.without(risk).effort(trial) + extra(sheet.terms.seed, risk, work.tasks, trial)
-  } by {
-    risk_is_summed_once(sheet, risk, each => extra(sheet.terms.seed, each, work.tasks, trial))
+  }
+
+  if sheet.risks.find(risk) is some(at) {
+    risk_is_listed_once(sheet, at)
+    prove work.without(risk).risks == sheet.risks.without(at)
   }
 }
 
-proof fn risk_is_summed_once(sheet: Sheet, risk: Risk, amount: fn(Risk) -> Int) {
-  require sheet.risks.has(risk)
+proof fn risk_is_listed_once(sheet: Sheet, at: Size) {
+  require at < sheet.risks.size
 
-  claim sheet.risks.sum(amount)
-    == sheet.risks.filter(other => other != risk).sum(amount) + amount(risk)
+  spec risk = sheet.risks[at]
+  claim sheet.risks.filter(other => other != risk) == sheet.risks.without(at)
 
-  if sheet.risks.find(risk) is some(at) {
-    prove every i, other in sheet.risks { i == at or other != risk }
-    sum_differs_at(sheet.risks, at, amount, other => if other != risk { amount(other) } else { 0 })
-  }
+  (before, after) = (sheet.risks[..at], sheet.risks[at + 1..])
+  prove sheet.risks == before + [risk] + after
+  filter_all(before, other => other != risk)
+  filter_all(after, other => other != risk)
+  filter_join(before, [risk], other => other != risk)
+  filter_join(before + [risk], after, other => other != risk)
 }
 
 pub proof fn deleting_a_risk_spares_the_others(sheet: Sheet, deleted: Sheet, at: Size) {
