@@ -150,8 +150,6 @@ pub fn Pricing.total(self, pick: Pick) -> Charge {
 
   var total = @offer.base.charge
   for at, option in @offer.options {
-    invariant total.net == @offer.base.charge.net + picked_net(@offer.options[..at], pick)
-
     if has_option(pick, at) { total = total.plus(option.item.charge) }
   }
 

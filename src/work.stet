@@ -71,11 +71,15 @@ pub proof fn percentile_gives_price(work: Work, totals: [Days], effort: Days, ne
 
   rate = work.terms.day_rate
 
-  // The price pays for each trial up to that effort, and a grosz less only for those below it.
+  // The price pays for each trial up to that effort.
   counts_paid_trials(work, totals, net)
-  counts_paid_trials(work, totals, net - 1)
   prove totals.count(needed => needed <= effort)
     <= totals.count(needed => pays_for(net, needed, rate))
+
+  // A grosz less pays for too few.
+  counts_paid_trials(work, totals, net - 1)
+
+  // It only pays for those below that effort.
   prove totals.count(needed => pays_for(net - 1, needed, rate))
     <= totals.count(needed => needed < effort)
 }
@@ -90,8 +94,6 @@ pub proof fn a_higher_price_covers(work: Work, net: Int, higher: Int) {
   require work.has_price(net), net <= higher
 
   claim work.is_covered_by(higher)
-
-  prove work.paid_trials(net) <= work.paid_trials(higher)
 }
 
 pub proof fn more_work_never_costs_less(less: Work, low: Int, more: Work, high: Int) {
@@ -156,23 +158,8 @@ pub proof fn risk_adds_its_extra(sheet: Sheet, risk: Risk) {
   }
 
   if sheet.risks.find(risk) is some(at) {
-    risk_is_listed_once(sheet, at)
     prove work.without(risk).risks == sheet.risks.without(at)
   }
-}
-
-proof fn risk_is_listed_once(sheet: Sheet, at: Size) {
-  require at < sheet.risks.size
-
-  spec risk = sheet.risks[at]
-  claim sheet.risks.filter(other => other != risk) == sheet.risks.without(at)
-
-  (before, after) = (sheet.risks[..at], sheet.risks[at + 1..])
-  prove sheet.risks == before + [risk] + after
-  filter_all(before, other => other != risk)
-  filter_all(after, other => other != risk)
-  filter_join(before, [risk], other => other != risk)
-  filter_join(before + [risk], after, other => other != risk)
 }
 
 pub proof fn deleting_a_risk_spares_the_others(sheet: Sheet, deleted: Sheet, at: Size) {
@@ -191,7 +178,6 @@ pub proof fn deleting_a_risk_spares_the_others(sheet: Sheet, deleted: Sheet, at:
       extra(seed, risk, after.tasks, trial) == extra(seed, risk, before.tasks, trial)
     } by {
       other_risks_have_other_names(sheet, at)
-      prove risk.name != sheet.risks[at].name
       unmarking_spares_another_risk(sheet, deleted, sheet.risks[at], risk, trial)
     }
 
@@ -221,10 +207,6 @@ proof fn unmarking_spares_another_risk(
   spec seed = sheet.terms.seed
   claim extra(seed, kept, Work.of(after).tasks, trial)
     == extra(seed, kept, Work.of(sheet).tasks, trial)
-
-  prove every row, task in sheet.tasks {
-    after.tasks[row].risks.has(kept.name) == task.risks.has(kept.name)
-  }
 
   same_amounts_have_one_sum(sheet, after, task => growth(seed, kept, task, trial))
 }

@@ -20,13 +20,6 @@ pub proof fn a_pick_is_quoted_as_its_sheet_is(all: Picks, pick: Pick, switched: 
 
   prove all.work(pick) == Work.of(switched)
   prove all.totals(pick) == project_totals(switched)
-
-  work.same_effort_has_one_price(
-    all.work(pick),
-    all.price(pick).net,
-    Work.of(switched),
-    Quote.of(switched).price.net,
-  )
 }
 
 proof fn option_adds_its_tasks(all: Picks, pick: Pick, at: OptionPosition) {
@@ -45,10 +38,6 @@ proof fn option_adds_its_tasks(all: Picks, pick: Pick, at: OptionPosition) {
   (features, name) = (all.sheet.features, all.options[at].name)
   (earlier, so_far) = (all.options[..at], all.options[..at + 1])
   option_has_its_own_name(all, at)
-  prove every task in all.sheet.tasks {
-    is_picked(task.feature, so_far, pick)
-      == (is_picked(task.feature, earlier, pick) or (has_option(pick, at) and task.feature == name))
-  }
 
   if has_option(pick, at) {
     work.efforts_add_up(
@@ -71,5 +60,4 @@ proof fn option_has_its_own_name(all: Picks, at: OptionPosition) {
   offered = all.sheet.features.filter(feature => is_option(all.sheet, feature))
   prove all.sheet.features.all_distinct(feature => feature.name)
   prove offered.all_distinct(feature => feature.name)
-  permutation_distinct(all.options, offered, feature => feature.name)
 }

@@ -43,9 +43,7 @@ spec fn first_options(pick: Pick, count: Int) -> Pick {
 
 proof fn next_option_is_one_step(pick: Pick, at: OptionPosition) {
   spec before = first_options(pick, at)
-  claim not has_option(before, at) by { cases at }
+  claim not has_option(before, at)
   claim first_options(pick, at + 1)
-      == (if has_option(pick, at) { toggled(before, at) } else { before }) by {
-    cases at
-  }
+    == (if has_option(pick, at) { toggled(before, at) } else { before })
 }

@@ -147,6 +147,8 @@ pub proof fn switching_a_feature_moves_what_it_adds(off: Sheet, on: Sheet, at: S
 
   // Each sheet's work, with this feature switched, is the other's work as it stands.
   work.feature_left_alone(off, off.features[at])
+
+  // That goes both ways.
   work.feature_left_alone(on, on.features[at])
   prove every task in off.tasks {
     task.feature == off.features[at].name
