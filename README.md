@@ -1,6 +1,6 @@
 # Fixed Price Estimate Sheet
 
-A full-screen terminal program that turns low, likely and high task estimates into a fixed price in złoty. It runs the whole project through random trials, draws the range of total effort, and prices it at the confidence that you choose. It shows what each shared risk and optional feature adds, and exports the quote with its assumptions, as in [examples/portal.quote.txt](examples/portal.quote.txt).
+A full-screen terminal program that turns low, likely and high task estimates into a fixed price in złoty. It runs the whole project through random trials, draws the range of total effort, and prices it at the confidence that you choose. It shows what each shared risk and optional feature adds, and exports the quote with its assumptions, as in [examples/portal.quote.txt](examples/portal.quote.txt). It also writes the client's offer, as in [examples/portal.offer.txt](examples/portal.offer.txt).
 
 ```
 ╭ Shared risks ────────────────────────────────╮╭ Optional features ───────────╮
@@ -24,8 +24,10 @@ A full-screen terminal program that turns low, likely and high task estimates in
     stet build
     cp examples/portal.json tmp/ && cd tmp
     ./main portal.json                     # x exports to portal.quote.txt
-    ./main new.json --quote offer.txt      # starts a new sheet, and x exports to offer.txt
+    ./main new.json --quote quote.txt      # starts a new sheet, and x exports to quote.txt
     ./main portal.json --print             # prints the quote, with no screen
+    ./main portal.json --offer oferta.txt  # o and x export there, not to portal.offer.txt
+    ./main portal.json --print-offer       # prints the offer, and any warning on standard error
 
 It's laid out for 80 by 24 or larger. Changes are saved as you make them.
 
@@ -37,11 +39,17 @@ It's laid out for 80 by 24 or larger. Changes are saved as you make them.
 | [ ] | Move the task up or down |
 | Space | Switch the feature on or off |
 | + - | Raise or lower the confidence |
-| t | Set the project's name, day rate, VAT, confidence, trials and seed |
+| t | Set the project's name, day rate, VAT, confidence, trials and seed, and the offer's client, date and rounding step |
+| o | Open the offer. There, Up, Down and Space tick options, x exports it, and Esc closes it |
 | x, u, ?, q | Export, undo, list the keys, quit |
 
 ## A lucky price
 The export gives a luck range among its assumptions: the net prices that another seed could give. If either end is more than 5% from the price, the screen's last row and the export warn that the price hangs on the seed. That's usual when a large risk's chance and the confidence add up to about 100%, and then more trials don't help. If there are too few trials to give a range, they warn of that instead.
+
+## The client's offer
+What features "add" doesn't sum, so the offer has prices of its own. Its base is the work that's in the price. Each feature that's off and has tasks is an option, unless its form says no to "Offer when off", which the table marks with ✗. There can be ten options. Each costs the most that it adds to any pick of the others, so whichever a client picks, the sum pays for the whole project at your confidence or better. Prices are rounded up to the step.
+
+Tick options to see a pick's total and its confidence. Ticks change neither the sheet nor the document. The offer warns if any pick's price hangs on the seed. The document is in Polish, and has only the names of the offered work and its prices.
 
 ## A sheet that can't be saved
 If another lead has changed the file, or a save fails, the screen says NOT SAVED. When the program then ends, by q, Ctrl-C, SIGTERM or a closed terminal, it writes your sheet to a new file in the working folder, such as portal.rescue.json or portal.rescue-2.json, and names it. Open that like any other sheet. If it can't be written either, the sheet is printed as JSON.
@@ -58,16 +66,21 @@ These hold for every sheet. They're about calls that finish, and don't show that
 | The luck range | It contains the net price. Its ends are the net prices of the totals at the two places that NOTES.md gives, and there's no range just when one of those is outside the trials. A quote has the warning of too few trials just then, and the warning about the seed just when an end is more than 5% from the price. | The wording, where the export puts the range and the warning, and that the screen shows the warning in full. |
 | What a row adds | Switching a feature, deleting a risk or setting its chance to 0 moves the net price by exactly what that row is said to add. The risks' share of the price is what it would lose with no risks, and no one risk adds more than that. Each risk and feature has one amount, and the dearest risk comes first. No amount of money that's shown or exported is negative. | That each figure is written correctly and beside its own row, and that a chosen risk lights up just its own tasks. |
 | Row order | With the same terms and seed, reordering the tasks, risks and features changes no trial's total, nor the effort, the price, the luck range, the VAT or anything that a row adds. | That it changes no byte of the export, and that the order of one task's marks doesn't matter. |
+| The offer's options | They're just the features that are off, offered and have tasks, each once. The offer is refused just when there are more than ten. | Their order, and the refusal's message and exit code. |
+| The offer's prices | For every pick, the base's and its options' net prices add up to enough for all of its work in the chosen share of the trials. A pick's quoted price and luck range are those of the sheet with its options on. The base costs the quoted price with no options, and an option the most that it raises any pick's, each rounded up to the step and with its own VAT. The offer has a warning just when some pick's quote would, and it's that pick's. | That row order changes none of them, and that the offer's four settings change no byte of the firm's quote. The warning's wording, and that it's shown. |
+| A ticked pick | Its net total is the base's price plus its options'. The confidence that's kept for the screen is the share of trials that this pays for, rounded down and 99% at most, and is never below the sheet's. | The gross total, the keys and the layout, and that no key changes the sheet while the offer is open. |
+| The client's document | Nothing, but it's written from a record that has no field for an estimate, the day rate, a risk, the confidence, the seed or a warning. | Its wording, that it lists just the offered tasks and the right prices, and that row order changes no byte of it. |
 | A change | It alters only its own rows or the terms, except that tasks follow a renamed risk or feature, and lose the mark of a deleted risk. It's refused just when the sheet wouldn't be valid, and then nothing changes. | That each key and form asks for the right change, to the chosen row. src/app.tests compares the keys with a plain model. |
 | Undo | Each undo gives back the sheet as it was before the latest change, as far as the start of the session. After any change or undo, the quote that's kept for the screen is that of the current sheet. | That u undoes once, and that the screen draws that quote. |
 | Saving | Only a save, a rescue or an export changes a file. A changed sheet counts as saved only once a write of it has succeeded, and autosave leaves it either saved or with a warning. A save writes on condition that the file holds what this program read, wrote or tried to write. | That autosave runs after every key and that its warning is shown. Saving at exit, a hangup, a full disk, a failed sync, a power cut, and several leads saving at once. |
 | A rescue | Its only write is one that's refused if anything has that name. If it succeeds, it wrote the sheet to the file that it names. It's tried whenever the save at exit fails, and otherwise only if a check doesn't find the sheet in its file. The JSON is printed just when the rescue fails. | That check, and that each ending reaches the save at exit, even while the program is busy. The files' names, the message, the exit code, and several leads ending at once. |
-| Exporting | An export writes the document that's made from the current sheet, after a check that the file isn't the sheet's. Unless it's told to replace the file, it writes on condition that there's no other text there. | What the document says: its terms, its price and its tables. That the check knows the sheet by any name, that only y tells it to replace, and several leads exporting at once. |
+| Exporting | An export writes the open offer's document to the offer's path, or else the current sheet's quote to the quote's path. It first checks that the file isn't the sheet's, and that an offer's isn't the quote's. Unless it's told to replace the file, it writes on condition that there's no other text there. | What the quote says: its terms, its price and its tables. That the checks know those files by other names, that only y tells it to replace, and several leads exporting at once. |
 
 ## What's checked as it runs
 - The ranges of numbers, that low ≤ likely ≤ high, and the rules of a valid sheet, at every load and change.
 - That a change is about a row that exists.
 - That nobody else has changed the sheet's file, just before each save. Another program, such as an editor, could still write between that check and the save, and what it wrote would be lost, since no backups are kept. The same goes for an export.
 - That nothing has a rescue file's name. The disk checks that as it gives the name. One with neither hard links nor a rename that refuses to replace, such as some shared folders, is checked just before, so there another program's file could arrive in between.
+- That an offer isn't going to the quote's file. On a disk that ignores case, two names that differ only in case count as two until the file exists. The second export then refuses or asks, as usual.
 
-[NOTES.md](NOTES.md) has the open question and the smaller rules.
+[NOTES.md](NOTES.md) has the rules that must always hold, and the smaller ones.
