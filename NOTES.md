@@ -1,5 +1,8 @@
 # Notes
 
+## Open question
+- May a list price sell a pick below the chosen confidence, as a deliberate discount? The ticket on list prices doesn't lift rule 10, and lets no other price make up the difference. So for now such an offer is refused, as the portal's is with Mobile app at 30 000 zł.
+
 ## What must always hold
 1. The same sheet and seed always give the same quote, whatever order the rows are in.
 2. In a trial, a shared risk strikes all of its tasks or none of them.
@@ -12,7 +15,9 @@
 9. After q, Ctrl-C, SIGTERM or a closed terminal, the sheet as it stood is in its own file or a rescue file, so long as the working folder can be written. A lead with no changes gets no rescue file.
 10. Whichever options a client picks, the offer's net total pays for the whole project in at least the chosen share of the trials.
 11. The client's document gives no estimate, effort, day rate, risk, confidence, seed or warning, and names no work that isn't offered. Row order changes no byte of it.
-12. The client's name, the date, the rounding step and "Offer when off" change no byte of the firm's quote.
+12. The client's name, the date, the rounding step, "Offer when off" and list prices change no byte of the firm's quote.
+13. An option with a list price is never offered at any other price.
+14. The client's document words an option with a list price like any other, and never gives its calculated price as well.
 
 ## Other rules
 - Effort is in person-days, to a hundredth. Each task's effort and each risk's growth of it round to the nearest hundredth.
@@ -48,10 +53,14 @@
 - The features table marks a feature that's set to no with ✗, whether it's on or off, and its title then explains the mark.
 - With more than ten options, the offer is refused, and `--print-offer` exits with 1.
 - The client's name and the "valid until" date may be empty, and are by default. The date is a real one, as YYYY-MM-DD, and may be past. The rounding step is 1 to 100 000 whole złoty, and 100 by default.
-- The base's net price is the sheet's, rounded up to a multiple of the step. An option's is the most that it raises the quoted price of any pick that lacks it, rounded up likewise. Each has its own VAT and gross price, and a pick's total is the sum of the base's and its options'.
+- The base's net price is the sheet's, rounded up to a multiple of the step. An option's calculated price is the most that it raises the quoted price of any pick that lacks it, rounded up likewise. No list price changes either.
+- An option is offered at its list price, which isn't rounded to the step, or at its calculated price if it has none. The base and each option have their own VAT and gross price, and a pick's totals, net and gross, are sums of the document's prices.
+- A feature's list price is a net amount from 0 to 100 000 000 zł, to a grosz. It's empty by default, which isn't the same as 0. It stays with a renamed feature. While the feature isn't an option, it's kept and has no effect.
+- If list prices leave any pick's net total below its quoted price, the offer is refused, and `--print-offer` exits with 1. The message gives the largest shortfall, and names that pick's options that are listed below their calculated prices. The list prices are still saved. One that's below its calculated price is offered as usual if no pick falls short.
+- On the offer's screen, an option with a list price also shows its calculated price, in a column headed "Calculated".
 - A pick's confidence is the share of trials in which its net total pays for all of its work, rounded down to a whole percentage, and 99% at most.
 - If any pick's quote would warn about the seed, the warning is "The offer hangs on the seed." Too few trials have the quote's own warning. Neither blocks anything, or changes the exit code.
-- The offer opens with no ticks, and no key changes the sheet while it's open. It fits 80 by 24 with names of 40 letters, together with NOT SAVED and the warnings.
+- The offer opens with no ticks, and no key changes the sheet while it's open. It fits 80 by 24 with names of 40 letters, together with NOT SAVED and the warnings. An option with a list price is only sure to fit while the options' prices are under a million złoty.
 - It's priced each time that it opens, within 5 s for 120 tasks, ten options and 10 000 trials.
 - The document is in Polish, with tasks and options sorted by name as in the quote. It leaves out the line of an empty client or date, and its last sentence if there are no options.
 - It's exported by the quote's rules, with `--offer` in place of `--quote`, and never to the quote's file. `--print-offer` can't be combined with `--print`.
