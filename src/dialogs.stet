@@ -37,6 +37,10 @@ fn form_dialog(edit form: Form, sheet: Sheet) -> Answer {
           answer = :accepted
         }
       })
+
+      if form.subject is :row(:feature, _) and field is :row_name {
+        labeled("Offer when off", () => offer_box(edit form.offer_when_off))
+      }
     }
 
     ui.text(form.complaint, style: ui.theme().error)
@@ -48,13 +52,6 @@ fn form_dialog(edit form: Form, sheet: Sheet) -> Answer {
       if not sheet.risks.is_empty() {
         labeled("Shared risks", () => risk_boxes(edit form.risks, sheet))
       }
-    }
-
-    if form.subject is :row(:feature, _) {
-      labeled("Offer when off", () => {
-        choice = if form.offer_when_off { "yes" } else { "no" }
-        ui.checkbox("offer when off", "{choice} (Space changes it)", edit form.offer_when_off)
-      })
     }
 
     ui.label("Tab next field  Ctrl-U clear it  Enter accept  Esc cancel", style: ui.theme().muted)
@@ -78,6 +75,11 @@ fn labeled(label: Str, control: fn()) {
     ui.label(label, width: :fixed(15))
     control()
   })
+}
+
+fn offer_box(edit is_offered: Bool) {
+  choice = if is_offered { "yes" } else { "no" }
+  ui.checkbox("offer when off", "{choice} (Space changes it)", edit is_offered)
 }
 
 fn feature_chooser(edit chosen: Name?, sheet: Sheet) {

@@ -1,7 +1,7 @@
 import ./driver { Driver, down, quick_portal }
 import ./quote { Quote }
-import ./samples { task }
-import ./sheet { Feature, Risk, Task, Terms }
+import ./samples { task, with_list_price }
+import ./sheet { Feature, ListPrice, Risk, Task, Terms }
 
 const clear = "\x15"
 const escape = "\x1b"
@@ -110,6 +110,45 @@ test "a new feature is offered when off, unless its form says no" {
   var driver = Driver.new(Sheet.empty())
   driver.press("\t\taApp{typed}\r")
   expect driver.app.book.sheet.features == [Feature { name: "App", offer_when_off }]
+}
+
+const to_mobile_app = "\t\t{down}{down}"
+const to_list_price = "\r\t\t{clear}"
+
+test "a new feature takes a list price that's typed as the day rate is, or none" {
+  cases: List<(Text, ListPrice?)> = [
+    ("9 999,50", 9999.5),
+    ("44999.5", 44_999.5),
+    ("100 000 000", 100_000_000),
+    ("0", 0),
+    (" ", none),
+  ]
+  (typed, list_price) = each(cases)
+  var driver = Driver.new(Sheet.empty())
+  expect driver.press("\t\taApp\t\t{typed}").contains("List price, zł")
+  driver.press("\r")
+  expect driver.app.book.sheet.features == [Feature { name: "App", list_price }]
+}
+
+test "a feature's form refuses a bad list price, and nothing changes" {
+  var driver = Driver.new(quick_portal())
+  screen = driver.press("{to_mobile_app}{to_list_price}{each("-1", "45,000", "100 000 000,01")}\r")
+  expect screen.contains("List price, zł: enter 0 to 100 000 000,00 net, or nothing.")
+  expect driver.app.book.sheet == quick_portal()
+}
+
+test "a list price stays through a rename and both switches, and is cleared and undone" {
+  var driver = Driver.new(quick_portal())
+  driver.press("{to_mobile_app}{to_list_price}44 990\r\r{clear}App\t \r ")
+  listed = Feature { name: "App", is_on: true, offer_when_off: false, list_price: 44_990 }
+  expect driver.app.book.sheet.features[2] == listed
+
+  driver.press("{to_list_price}\r")
+  expect driver.app.book.sheet.features[2] == Feature { ..listed, list_price: none }
+  driver.press("uuu")
+  expect driver.app.book.sheet == with_list_price(quick_portal(), "Mobile app", 44_990)
+  driver.press("u")
+  expect driver.app.book.sheet == quick_portal()
 }
 
 test "? lists the keys" {

@@ -23,6 +23,10 @@ test "the offer's settings change no byte of the export" (plan: SheetPlan, other
   expect document(Sheet.of(terms, sheet.tasks, sheet.risks, features)) == document(sheet)
 }
 
+test "list prices change no byte of the export" (plan: SheetPlan) {
+  expect document(plan.sheet()) == document(samples.without_list_prices(plan.sheet()))
+}
+
 test "an empty sheet exports" {
   expect document(Sheet.empty()).contains("TASKS IN THE PRICE\nNone.")
 }

@@ -4,25 +4,26 @@ import unicode
 import ./changes { Change }
 import ./numbers { count, days, read_count, read_decimal, zloty }
 import ./sheet {
-  Confidence, DayRate, Days, Estimate, Feature, Impact, Name, Percent, Risk, RoundingStep, RowKind,
-  Seed, Sheet, Task, TaskDays, Terms, TrialCount, Zloty,
+  Confidence, DayRate, Days, Estimate, Feature, Impact, ListPrice, Name, Percent, Risk,
+  RoundingStep, RowKind, Seed, Sheet, Task, TaskDays, Terms, TrialCount, Zloty,
 }
 
-pub table Field | title: Str      | expected: Str {
-  row_name      | "Name"          | "one line of text"
-  low           | "Low"           | "0 to 100 000 days, such as 2,25"
-  likely        | "Likely"        | "days, from Low to 100 000"
-  high          | "High"          | "days, from Likely to 100 000"
-  chance        | "Chance, %"     | "how often it strikes, 0 to 100"
-  impact        | "Impact, %"     | "how much its tasks grow, 0 to 10 000"
-  day_rate      | "Day rate, zł"  | "0 to 1 000 000, such as 1 600,50"
-  vat           | "VAT, %"        | "a whole number from 0 to 100"
-  confidence    | "Confidence, %" | "a whole number from 1 to 99"
-  trials        | "Trials"        | "a whole number from 1 to 1 000 000"
-  seed          | "Seed"          | "a whole number, from 0 to 2^63 - 1"
-  client        | "Client"        | "one line of text, or nothing"
-  valid_until   | "Valid until"   | "a real date as YYYY-MM-DD, or nothing"
-  rounding_step | "Rounding step" | "whole złoty, from 1 to 100 000"
+pub table Field | title: Str       | expected: Str {
+  row_name      | "Name"           | "one line of text"
+  low           | "Low"            | "0 to 100 000 days, such as 2,25"
+  likely        | "Likely"         | "days, from Low to 100 000"
+  high          | "High"           | "days, from Likely to 100 000"
+  chance        | "Chance, %"      | "how often it strikes, 0 to 100"
+  impact        | "Impact, %"      | "how much its tasks grow, 0 to 10 000"
+  day_rate      | "Day rate, zł"   | "0 to 1 000 000, such as 1 600,50"
+  vat           | "VAT, %"         | "a whole number from 0 to 100"
+  confidence    | "Confidence, %"  | "a whole number from 1 to 99"
+  trials        | "Trials"         | "a whole number from 1 to 1 000 000"
+  seed          | "Seed"           | "a whole number, from 0 to 2^63 - 1"
+  client        | "Client"         | "one line of text, or nothing"
+  valid_until   | "Valid until"    | "a real date as YYYY-MM-DD, or nothing"
+  rounding_step | "Rounding step"  | "whole złoty, from 1 to 100 000"
+  list_price    | "List price, zł" | "0 to 100 000 000,00 net, or nothing"
 }
 
 pub data Input { field: Field, text: Text }
@@ -60,7 +61,7 @@ pub fn Form.for_new_row(kind: RowKind) -> Form {
   fields: List<Field> = match kind {
     :task => [:row_name, :low, :likely, :high]
     :risk => [:row_name, :chance, :impact]
-    :feature => [:row_name]
+    :feature => [:row_name, :list_price]
   }
 
   Form { subject: :row(kind, none), inputs: fields.map(field => Input { field, text: "" }) }
@@ -89,7 +90,8 @@ pub fn Form.for_row(sheet: Sheet, kind: RowKind, at: Size) -> Form {
     }
     :feature => {
       feature = sheet.features[at]
-      form = form_of(subject, [(:row_name, feature.name)])
+      list_price = feature.list_price.map(price => zloty(price.units)) else ""
+      form = form_of(subject, [(:row_name, feature.name), (:list_price, list_price)])
       Form { ..form, offer_when_off: feature.offer_when_off }
     }
   }
@@ -107,9 +109,9 @@ pub fn Form.change(self, sheet: Sheet) -> Change {
     :row(:task, at) =>
       :put_task(at, Task { name, days: @estimate(), feature: @feature, risks: @risks })
     :row(:risk, at) => :put_risk(at, @risk(name))
-    :row(:feature, none) => :put_feature(none, Feature { name, offer_when_off: @offer_when_off })
+    :row(:feature, none) => :put_feature(none, @with_offer_settings(Feature { name }))
     :row(:feature, some(at)) =>
-      :put_feature(at, Feature { ..sheet.features[at], name, offer_when_off: @offer_when_off })
+      :put_feature(at, @with_offer_settings(Feature { ..sheet.features[at], name }))
   }
 }
 
@@ -132,6 +134,14 @@ fn Form.risk(self, name: Name) -> Risk {
     name,
     chance: Percent.of(@whole(:chance)) else fail Field.chance,
     impact: Impact.of(@whole(:impact)) else fail Field.impact,
+  }
+}
+
+fn Form.with_offer_settings(self, feature: Feature) -> Feature {
+  Feature {
+    ..feature,
+    offer_when_off: @offer_when_off,
+    list_price: @optional(:list_price, typed => ListPrice.of(try read_decimal<Zloty>(typed))),
   }
 }
 

@@ -58,7 +58,9 @@ test "below its heading, a document has just the offered work and its prices" (p
   var expected: List<Text> = ["ZAKRES PODSTAWOWY"]
   expected += lines_for(sheet, on + [none], offer.base.charge.net)
   for option in offer.options {
-    expect sheet.features.has(Feature { name: option.name, is_on: false, offer_when_off: true })
+    expect sheet.features.any(
+      row => row.name == option.name and not row.is_on and row.offer_when_off
+    )
     expected += ["", "OPCJA: {option.name}"]
     expected += lines_for(sheet, [option.name], option.item.charge.net)
   }

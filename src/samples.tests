@@ -1,6 +1,8 @@
 // Sheets for the other modules' tests.
 import random
-import ./sheet { Estimate, Feature, Impact, Name, Percent, Risk, Sheet, Task, TaskDays, Terms }
+import ./sheet {
+  Estimate, Feature, Impact, ListPrice, Name, Percent, Risk, Sheet, Task, TaskDays, Terms,
+}
 
 const portal_json: [u8] = embed "../examples/portal.json"
 
@@ -56,6 +58,17 @@ pub fn switched_on(sheet: Sheet, names: [Text]) -> Sheet {
   Sheet.of(sheet.terms, sheet.tasks, sheet.risks, features)
 }
 
+pub fn with_list_price(sheet: Sheet, name: Str, list_price: ListPrice?) -> Sheet {
+  features =
+    sheet.features.map(row => if row.name == name { Feature { ..row, list_price } } else { row })
+  Sheet.of(sheet.terms, sheet.tasks, sheet.risks, features)
+}
+
+pub fn without_list_prices(sheet: Sheet) -> Sheet {
+  features = sheet.features.map(row => Feature { ..row, list_price: none })
+  Sheet.of(sheet.terms, sheet.tasks, sheet.risks, features)
+}
+
 type FewTrials = Int where 1 <= it <= 60
 
 const max_risks = 11  // This is more than there are digit keys.
@@ -77,6 +90,7 @@ pub type SheetPlan {
   risks: [(Percent, Impact); max_risks],
   feature_count: FeatureCount,
   switches: [(Bool, Bool); max_features],
+  list_prices: [ListPrice?; max_features],
 }
 
 pub fn SheetPlan.sheet(self) -> Sheet {
@@ -87,7 +101,12 @@ pub fn SheetPlan.sheet(self) -> Sheet {
 
   features = List.filled_by(@feature_count, at => {
     (is_on, is_withheld) = @switches[at]
-    Feature { name: "feature {at}", is_on, offer_when_off: not is_withheld }
+    Feature {
+      name: "feature {at}",
+      is_on,
+      offer_when_off: not is_withheld,
+      list_price: @list_prices[at],
+    }
   })
 
   tasks = List.filled_by(@tasks.size, at => @tasks[at].task("task {at}", risks, features))

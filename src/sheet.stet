@@ -20,8 +20,11 @@ pub type Seed = Int where it >= 0
 // The worst trial isn't the worst that can happen, so no number of trials supports 100%.
 pub type Confidence = Int where 1 <= it <= 99
 
-// The offer's net prices are multiples of this many złoty.
+// The offer's calculated prices are multiples of this many złoty.
 pub type RoundingStep = Int where 1 <= it <= 100_000
+
+// The net price that an option is offered at, in place of its calculated one.
+pub type ListPrice = Zloty where 0 <= it <= 100_000_000
 
 pub type Name = Text where is_name(it), "must be one line of text, with no space at either end"
 
@@ -46,7 +49,12 @@ pub data Task {
 // each task that's marked with it.
 pub data Risk { name: Name, chance: Percent, impact: Impact }
 
-pub data Feature { name: Name, is_on: Bool = true, offer_when_off: Bool = true }
+pub data Feature {
+  name: Name,
+  is_on: Bool = true,
+  offer_when_off: Bool = true,
+  list_price: ListPrice? = none,
+}
 
 pub data Terms {
   project: Name = "New project",

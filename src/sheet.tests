@@ -61,3 +61,15 @@ test "a file has its date as it's typed, and can't have a bad date or step" {
   fields = each(`"valid_until":"2027-02-29"`, `"rounding_step":0`, `"client":"A\nB"`)
   expect with_terms(fields) fails json.Error { .. }
 }
+
+fn with_feature(fields: Str) -> Sheet { Sheet.from_json(`{"features":[{` + fields + `}]}`) }
+
+test "a feature from before there were list prices has none" {
+  sheet = with_feature(`"name":"App","is_on":false,"offer_when_off":true`)
+  expect sheet.features[0].list_price is none
+}
+
+test "a file can't have a list price that's out of range, or finer than a grosz" {
+  price = each("-1", "100000000.01", "0.005")
+  expect with_feature(`"name":"App","list_price":` + price) fails json.Error { .. }
+}
