@@ -3,6 +3,8 @@ import ./changes { Change, FeatureHasTasks }
 import ./forms { Field, Form }
 import ./numbers { money }
 import ./open_offer { OpenOffer }
+import ./picks { TooManyOptions }
+import ./pricing { ListPricesTooLow }
 import ./quote { Grosze }
 import ./sheet { Confidence, Feature, Problem, RowKind, Sheet, Terms }
 import ./workbook { Workbook }
@@ -114,7 +116,11 @@ pub fn App.undo(edit self) {
 pub fn App.open_offer(edit self) {
   @option = 0
   @offer = OpenOffer.of(@book.sheet) catch e {
-    @notice = "Not opened: {e.message()}."
+    @notice = match e {
+      TooManyOptions(refusal) => "Not opened: {refusal.message()}."
+      ListPricesTooLow(refusal) => "Not opened: {refusal.message()}."
+    }
+
     return
   }
 }

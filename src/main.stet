@@ -13,7 +13,8 @@ import extra/term_ui as ui
 import ./app { App }
 import ./export
 import ./export_file { Paths }
-import ./pricing { Pricing }
+import ./picks { TooManyOptions }
+import ./pricing { ListPricesTooLow, Pricing }
 import ./rescue_file { rescue }
 import ./sheet { Sheet }
 import ./sheet_file { SheetFile }
@@ -143,7 +144,15 @@ fn print_quote(file: SheetFile) {
 
 fn print_offer(file: SheetFile) {
   check_exists(file)
-  priced = Pricing.of(file.saved) catch e { fail Failure { message: e.message() } }
+  priced = Pricing.of(file.saved) catch e {
+    message: LogLine = match e {
+      TooManyOptions(refusal) => refusal.message()
+      ListPricesTooLow(refusal) => system.unquoted_line(refusal.message())
+    }
+
+    fail Failure { message }
+  }
+
   io.write_stdout(priced.offer.document()) catch e {
     fail Failure { message: "can't print the offer: {e}" }
   }

@@ -5,7 +5,7 @@ import system { FakeDisk, FakeEnv, FakeLog, FakeStdin, FakeStdout }
 import tasks
 import unix { FakeTerminal }
 import ./changes { changed }
-import ./samples { bank_and_courier, portal, with_options }
+import ./samples { bank_and_courier, portal, with_list_price, with_options }
 
 fn disk_with_sheet() -> FakeDisk {
   var disk = FakeDisk.new()
@@ -273,6 +273,41 @@ test "o and x write the example's offer, --print-offer prints it, and the quote 
   Stdout.out.clear()
   expect main_with("sheet.json --print") == 0 and Stdout.out == export.document(portal())
   expect Log.lines.is_empty()
+}
+
+const to_mobile_app = "\t\t\x1b[B\x1b[B"
+const to_list_price = "\r\t\t\x15"
+
+test "a list price changes just its option's prices in the offer, and nothing in the quote" {
+  expected = Pricing.of(portal()).offer
+    .document()
+    .replace("39 700,00", "44 990,00")
+    .replace(" 9 131,00", "10 347,70")
+    .replace("48 831,00", "55 337,70")
+  put_sheet(portal())
+  Stdin.after(1s, "{to_mobile_app}{to_list_price}44 990\roxq")
+  expect main_with("sheet.json") == 0 and Fs.files["sheet.offer.txt"] == expected
+
+  Stdout.out.clear()
+  expect main_with("sheet.json --print-offer") == 0 and Stdout.out == expected
+  Stdout.out.clear()
+  expect main_with("sheet.json --print") == 0 and Stdout.out == export.document(portal())
+  expect Log.lines.is_empty()
+}
+
+test "a list price that's too low is saved, and stops the offer but not the quote" {
+  put_sheet(portal())
+  Stdin.after(1s, "{to_mobile_app}{to_list_price}30 000\roxq")
+  expect main_with("sheet.json") == 0 and not Fs.files.has("sheet.offer.txt")
+  expect open("sheet.json").saved == with_list_price(portal(), "Mobile app", 30_000)
+
+  Stdout.out.clear()
+  expect main_with("sheet.json --print-offer") == 1 and Stdout.out.is_empty()
+  expect Log.lines == [
+    "estimate: a pick would be 9 628,00 zł short of its net price at 80% confidence. "
+      + `Raise the list price of "Mobile app" (calculated: 39 700,00 zł)`,
+  ]
+  expect main_with("sheet.json --print") == 0 and Stdout.out == export.document(portal())
 }
 
 test "ticks leave the sheet's file as it was" {

@@ -1,6 +1,8 @@
 import ./changes { changed }
-import ./pricing { Pricing }
-import ./samples { SheetPlan, bank_and_courier, portal, shuffled }
+import ./pricing { ListPricesTooLow, Pricing }
+import ./samples {
+  SheetPlan, bank_and_courier, portal, shuffled, with_list_price, without_list_prices,
+}
 import ./sheet { Feature, Sheet, Terms }
 
 const portal_offer: [u8] = embed "../examples/portal.offer.txt"
@@ -36,13 +38,23 @@ test "a feature that isn't offered is nowhere in the document" {
   expect written.contains("OPCJA: Bank") and not written.contains("Courier")
 }
 
+test "an option with a list price is worded like any other" {
+  expect document_of(with_list_price(portal(), "Mobile app", 39_700)) == document_of(portal())
+}
+
+fn document_or_refusal(sheet: Sheet) -> Text {
+  document_of(sheet) catch ListPricesTooLow(refusal) { refusal.message() }
+}
+
 test "row order changes no byte of the document" (plan: SheetPlan, order: Int) {
-  expect document_of(shuffled(plan.sheet(), order)) == document_of(plan.sheet())
+  for sheet in [plan.sheet(), without_list_prices(plan.sheet())] {
+    expect document_or_refusal(shuffled(sheet, order)) == document_or_refusal(sheet)
+  }
 }
 
 // The lines for the tasks that have one of these features, with one space between words.
 fn lines_for(sheet: Sheet, features: [Name?], net: Grosze) -> List<Text> {
-  vat = net * sheet.terms.vat / 100
+  vat = (net * sheet.terms.vat + 50) / 100
   tasks = sheet.tasks.filter(task => features.has(task.feature))
   tasks.map(task => "- {task.name}").sorted() + [
     "Cena netto {money(net)}",
@@ -51,9 +63,7 @@ fn lines_for(sheet: Sheet, features: [Name?], net: Grosze) -> List<Text> {
   ]
 }
 
-test "below its heading, a document has just the offered work and its prices" (plan: SheetPlan) {
-  sheet = plan.sheet()
-  offer = Pricing.of(sheet).offer
+fn check_body(sheet: Sheet, offer: Offer) {
   on = sheet.features.filter(feature => feature.is_on).map(feature => some(feature.name))
   var expected: List<Text> = ["ZAKRES PODSTAWOWY"]
   expected += lines_for(sheet, on + [none], offer.base.charge.net)
@@ -72,4 +82,13 @@ test "below its heading, a document has just the offered work and its prices" (p
   written = offer.document()
   (_, some(body)) = written.cut_text("\n\n") else panic("a blank line ends the heading")
   expect body.lines().map(line => line.words().list().join(" ")) == expected
+}
+
+test "below its heading, a document has just the offered work and its prices" (plan: SheetPlan) {
+  plain = without_list_prices(plan.sheet())
+  check_body(plain, Pricing.of(plain).offer)
+
+  // pricing.tests checks which sheets are refused.
+  listed = Pricing.of(plan.sheet()) catch ListPricesTooLow(_) { return }
+  check_body(plan.sheet(), listed.offer)
 }

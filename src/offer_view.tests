@@ -1,5 +1,5 @@
 import ./driver { Driver, down, has_row, quick_portal }
-import ./samples { bank_and_courier, bare_portal, with_options }
+import ./samples { bank_and_courier, bare_portal, portal, with_list_price, with_options }
 import ./sheet { Feature, Risk, Sheet, Task, Terms }
 
 const escape = "\x1b"
@@ -68,6 +68,18 @@ test "eleven options are refused, and ten are offered" {
   expect driver.press("o").contains("an offer can have ten options at most")
   screen = driver.press("do")
   expect screen.count("[ ] feature") == 10 and not screen.contains("feature 0")
+}
+
+const to_mobile_app = "\t\t{down}{down}"
+const to_list_price = "\r\t\t\x15"
+
+test "a list price that's too low is refused, and raising it by the shortfall is enough" {
+  var driver = Driver.new(with_list_price(portal(), "Mobile app", 30_000))
+  screen = driver.press("o")
+  expect screen.contains("Not opened: a pick would be 9 628,00 zł short")
+    and driver.app.offer is none
+  expect screen.contains(`Raise the list price of "Mobile app" (calculated: 39 700,00 zł).`)
+  expect shows_total(driver.press("{to_mobile_app}{to_list_price}39 628\ro "), "232 928", 80)
 }
 
 test "ten names of 40 letters fit in full, with NOT SAVED and both warnings" {

@@ -1,10 +1,11 @@
 // Prices the client's offer, so that the sum for any pick of options pays for all of its work.
 part proofs/pricing
 
+import ./numbers { money }
 import ./offer { Charge, Item, Offer, Option }
 import ./picks { OptionPosition, Pick, Picks, has_option, max_options, no_options, toggled }
 import ./quote { Grosze, NetPrice, net_price }
-import ./sheet { RoundingStep, Sheet, Task, Terms }
+import ./sheet { Confidence, Feature, Name, RoundingStep, Sheet, Task, Terms }
 import ./trials { is_rounded_percent }
 import ./warning { Warning }
 import ./work
@@ -36,8 +37,24 @@ spec fn picked_net(options: [Option], pick: Pick) -> Int {
   picked_net(options[..at], pick) + if is_picked { last.item.charge.net } else { 0 }
 }
 
+// Describes the pick whose net total is furthest below its quoted price.
+pub type ListPricesTooLow {
+  shortfall: Grosze,
+  confidence: Confidence,
+  // Its options that are listed below their calculated prices, with those prices.
+  causes: List<(Name, Charge)>,
+}
+  claim @shortfall > 0
+
+pub fn ListPricesTooLow.message(self) -> Text {
+  causes = @causes.map(((name, calculated)) => "\"{name}\" (calculated: {money(calculated.net)})")
+  "a pick would be {money(@shortfall)} short of its net price at {@confidence}% confidence. "
+    + "Raise the list price of {causes.join(" or ")}"
+}
+
 pub fn Pricing.of(sheet: Sheet) -> Pricing {
-  claim fails == (Picks.of(sheet) fails _)
+  claim succeeds
+    == (Picks.of(sheet) returns all and pays_for_every_pick(offer_for(all, all.prices()), all))
   claim if succeeds { result.picks.sheet == sheet }
   claim if succeeds {
     result.offer == offer_for(result.picks, result.picks.prices())
@@ -47,7 +64,28 @@ pub fn Pricing.of(sheet: Sheet) -> Pricing {
 
   all = Picks.of(sheet)
   quoted = all.prices()
-  Pricing { offer: offer_for(all, quoted), warning: first_warning(quoted), picks: all }
+  offer = offer_for(all, quoted)
+  check_every_pick(offer, all, quoted)
+  Pricing { offer, warning: first_warning(quoted), picks: all }
+}
+
+// A list price can't be raised, and no other price makes up for it. So an offer that would sell
+// some pick for too little is refused.
+fn check_every_pick(offer: Offer, all: Picks, quoted: [NetPrice]) {
+  shortfalls = List.filled_by(quoted.size, pick => quoted[pick].net - total_of(offer, pick).net)
+  worst = shortfalls.find_max_by(shortfall => shortfall) else panic("there's always the empty pick")
+  if shortfalls[worst] <= 0 { return }
+
+  terms = all.sheet.terms
+  var causes = List<(Name, Charge)>()
+  for at, option in offer.options {
+    calculated = calculated_charge(terms, quoted, at)
+    if has_option(worst, at) and option.item.charge.net < calculated.net {
+      causes.push((option.name, calculated))
+    }
+  }
+
+  fail ListPricesTooLow { shortfall: shortfalls[worst], confidence: terms.confidence, causes }
 }
 
 // `quoted` has each pick's price.
@@ -67,7 +105,7 @@ fn offer_for(all: Picks, quoted: [NetPrice]) -> Offer {
     client: terms.client,
     valid_until: terms.valid_until,
     vat: terms.vat,
-    base: item(terms, all.sheet.included_tasks(), quoted[no_options].net),
+    base: item(all.sheet.included_tasks(), rounded_charge(terms, quoted[no_options].net)),
     options: List.filled_by(all.options.size, at => priced_option(all, quoted, at)),
   }
 
@@ -81,11 +119,19 @@ fn priced_option(all: Picks, quoted: [NetPrice], at: OptionPosition) -> Option {
   claim is_charge_for(result.item.charge, greatest_rise(quoted, at), all.sheet.terms)
   claim covers_every_rise(result.item.charge.net, quoted, at)
 
-  feature = all.options[at]
-  Option {
-    name: feature.name,
-    item: item(all.sheet.terms, all.sheet.tasks_of(feature), greatest_rise(quoted, at)),
+  (feature, terms) = (all.options[at], all.sheet.terms)
+  charge = if feature.list_price is some(listed) {
+    Charge.of(listed.units, terms.vat)
+  } else {
+    calculated_charge(terms, quoted, at)
   }
+
+  Option { name: feature.name, item: item(all.sheet.tasks_of(feature), charge) }
+}
+
+// What an option costs if it has no list price.
+fn calculated_charge(terms: Terms, quoted: [NetPrice], at: OptionPosition) -> Charge {
+  rounded_charge(terms, greatest_rise(quoted, at))
 }
 
 // Adding this option to a pick that lacks it never raises the price by more than that amount.
@@ -121,14 +167,15 @@ spec fn is_charge_for(charge: Charge, amount: Int, terms: Terms) -> Bool {
     and is_rounded_percent(charge.vat, charge.net, terms.vat)
 }
 
-fn item(terms: Terms, tasks: [Task], net: Grosze) -> Item {
-  proved require net >= 0
-  claim is_charge_for(result.charge, net, terms)
+fn item(tasks: [Task], charge: Charge) -> Item {
+  Item { tasks: tasks.map(task => task.name).sorted(), charge }
+}
 
-  Item {
-    tasks: tasks.map(task => task.name).sorted(),
-    charge: Charge.of(rounded_up(net, terms.rounding_step), terms.vat),
-  }
+fn rounded_charge(terms: Terms, net: Grosze) -> Charge {
+  proved require net >= 0
+  claim is_charge_for(result, net, terms)
+
+  Charge.of(rounded_up(net, terms.rounding_step), terms.vat)
 }
 
 fn rounded_up(amount: Grosze, step: RoundingStep) -> Grosze {
@@ -148,8 +195,14 @@ fn first_warning(quoted: [NetPrice]) -> Warning? {
 pub fn Pricing.total(self, pick: Pick) -> Charge {
   claim result.net == net_total(@offer, pick)
 
-  var total = @offer.base.charge
-  for at, option in @offer.options {
+  total_of(@offer, pick)
+}
+
+fn total_of(offer: Offer, pick: Pick) -> Charge {
+  claim result.net == net_total(offer, pick)
+
+  var total = offer.base.charge
+  for at, option in offer.options {
     if has_option(pick, at) { total = total.plus(option.item.charge) }
   }
 
