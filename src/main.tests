@@ -295,6 +295,17 @@ test "a list price changes just its option's prices in the offer, and nothing in
   expect Log.lines.is_empty()
 }
 
+test "a list price that's cleared and undone is there when the program is opened again" {
+  put_sheet(with_list_price(portal(), "Mobile app", 44_990))
+  new_terms = "t\t\x151 700{"\t".repeat(7)}\x151 000\r"
+  Stdin.after(1s, "{new_terms}{to_mobile_app}\r\x15Aplikacja\r{to_list_price}\ruq")
+  expect main_with("sheet.json") == 0
+
+  Stdout.out.clear()
+  expect main_with("sheet.json --print-offer") == 0 and Stdout.out.contains("206 000,00 zł")
+  expect Stdout.out.contains("Aplikacja\n- Phone screens\n- Store release\nCena netto   44 990,00")
+}
+
 test "a list price that's too low is saved, and stops the offer but not the quote" {
   put_sheet(portal())
   Stdin.after(1s, "{to_mobile_app}{to_list_price}30 000\roxq")

@@ -24,9 +24,17 @@ pub fn show(edit app: App) {
   })
 }
 
+const net_heading = "Net price"
+
 fn prices(edit open: OpenOffer, edit selected: Size) {
-  offer = open.priced.offer
-  line("", "Net price", ui.theme().muted)
+  (offer, calculated) = (open.priced.offer, open.priced.calculated)
+  nets = offer.options.map(option => money(option.item.charge.net))
+  has_list_prices = calculated.any(charge => charge is not none)
+  line(
+    "",
+    columns(if has_list_prices { "Calculated" } else { none }, net_heading, nets),
+    ui.theme().muted,
+  )
   line("    Base", money(offer.base.charge.net))
 
   options = offer.options
@@ -36,10 +44,20 @@ fn prices(edit open: OpenOffer, edit selected: Size) {
 
   selected = ui.list("option", options.size, selected, height: :at_most(options.size), at => {
     box = if has_option(open.ticked, at) { "[x]" } else { "[ ]" }
-    figure("{box} {options[at].name}", money(options[at].item.charge.net))
+    beside = calculated[at].map(charge => money(charge.net))
+    figure("{box} {options[at].name}", columns(beside, nets[at], nets))
   })
 
   if ui.is_pressed(:char(' ')) { open.toggle(selected) }
+}
+
+// A calculated price goes to the left of all the options' net prices. A row with none leaves that
+// room to its name.
+fn columns(calculated: Text?, net: Str, all_nets: [Text]) -> Text {
+  left = calculated else return net
+  var width = net_heading.size
+  for price in all_nets { width = max(width, price.char_count()) }
+  "{left}  {net.pad_start(width)}"
 }
 
 fn totals(open: OpenOffer) {

@@ -1,6 +1,6 @@
 import ./driver { Driver, down, has_row, quick_portal }
 import ./samples { bank_and_courier, bare_portal, portal, with_list_price, with_options }
-import ./sheet { Feature, Risk, Sheet, Task, Terms }
+import ./sheet { Feature, ListPrice, Risk, Sheet, Task, Terms }
 
 const escape = "\x1b"
 const up = "\x1b[A"
@@ -73,6 +73,51 @@ test "eleven options are refused, and ten are offered" {
 const to_mobile_app = "\t\t{down}{down}"
 const to_list_price = "\r\t\t\x15"
 
+// The column where this text ends, on the first line that has it.
+fn right_edge(screen: Str, text: Str) -> Int {
+  row = screen.lines().first_where(row => row.contains(text)) else panic("it's on the screen")
+  row.cut_text(text).0.char_count() + text.char_count()
+}
+
+test "an option's list price and calculated price each stand under their heading" {
+  var driver = Driver.new(with_list_price(bank_and_courier(), "Bank", 45_000))
+  screen = driver.press("o")
+  expect has_row(screen, ["[ ] Bank", "60 000,00 zł  45 000,00 zł"])
+  expect right_edge(screen, "Calculated") == right_edge(screen, "60 000,00 zł")
+  expect right_edge(screen, "Net price") == right_edge(screen, "45 000,00 zł")
+  expect has_row(screen, ["[ ] Courier", "60 000,00 zł"]) and screen.count("60 000,00") == 2
+  expect shows_total(driver.press(" "), "195 000", 84)
+  expect shows_total(driver.press("{down} "), "255 000", 97)
+}
+
+test "a list price stays as the terms and the name change, until it's cleared" {
+  var driver = Driver.new(portal())
+  listed = driver.press("{to_mobile_app}{to_list_price}44 990\ro ")
+  expect has_row(listed, ["Mobile app", "39 700,00 zł  44 990,00 zł"])
+  expect shows_total(listed, "238 290", 83) and has_row(listed, ["Gross total", "293 096,70 zł"])
+
+  driver.press(escape)
+  moved = driver.press("t\t\x151 700{"\t".repeat(7)}\x151 000\r\r\x15Aplikacja\ro")
+  expect has_row(moved, ["Base", "206 000,00 zł"])
+  expect has_row(moved, ["Aplikacja", "43 000,00 zł  44 990,00 zł"])
+
+  driver.press(escape)
+  cleared = driver.press("{to_list_price}\ro")
+  expect has_row(cleared, ["Aplikacja", "43 000,00 zł"])
+  expect not cleared.contains("44 990") and not cleared.contains("Calculated")
+
+  driver.press(escape)
+  expect driver.press("uo") == moved
+}
+
+test "a list price has no effect while its feature is on" {
+  var driver = Driver.new(with_list_price(portal(), "Mobile app", 44_990))
+  screen = driver.press("{to_mobile_app} o")
+  expect has_row(screen, ["Base", "233 000,00 zł"]) and screen.contains("There are no options.")
+  driver.press(escape)
+  expect has_row(driver.press(" o"), ["Mobile app", "39 700,00 zł  44 990,00 zł"])
+}
+
 test "a list price that's too low is refused, and raising it by the shortfall is enough" {
   var driver = Driver.new(with_list_price(portal(), "Mobile app", 30_000))
   screen = driver.press("o")
@@ -96,6 +141,38 @@ test "ten names of 40 letters fit in full, with NOT SAVED and both warnings" {
   expect screen.contains(terms.project) and not screen.contains("…")
   expect screen.contains("Confidence") and screen.contains("NOT SAVED")
   expect screen.contains("The offer hangs on the seed.") and screen.contains("Esc close")
+  expect has_row(screen, ["The price hangs on the seed", "zł net."])
+}
+
+// Ten options with names of 40 letters, on a sheet that hangs on the seed and can't be saved.
+fn crowded(list_price: ListPrice) -> Driver {
+  risk = Risk { name: "Late", chance: 20, impact: 100 }
+  core = samples.task("Core", 300, 300, 300, [risk.name])
+  features =
+    List.filled_by(10, at => Feature { name: "{"Ż".repeat(39)}{at}", is_on: false, list_price })
+  tasks = features.map(feature => Task { ..core, name: feature.name, feature: feature.name })
+  var driver = Driver.new(Sheet.of(Terms { trials: 100 }, tasks + [core], [risk], features))
+  driver.app.save_problem = `"plans/portal.json": it has changed since it was read`
+  driver
+}
+
+test "they also fit with two prices each, of under a million" {
+  var driver = crowded(999_999.99)
+  screen = driver.press("o")
+  for feature in driver.app.book.sheet.features {
+    expect has_row(screen, [feature.name, "0 000,00 zł  999 999,99 zł"])
+  }
+
+  expect not screen.contains("…") and screen.contains("Confidence") and screen.contains("NOT SAVED")
+  expect screen.contains("The offer hangs on the seed.") and screen.contains("Esc close")
+  expect has_row(screen, ["The price hangs on the seed", "zł net."])
+}
+
+test "a refusal that names all ten can be read in full" {
+  var driver = crowded(1)
+  screen = driver.press("o")
+  expect driver.app.book.sheet.features.all(feature => screen.contains(feature.name))
+  expect screen.contains("Not opened") and screen.contains("zł).") and screen.contains("NOT SAVED")
   expect has_row(screen, ["The price hangs on the seed", "zł net."])
 }
 

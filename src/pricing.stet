@@ -13,6 +13,8 @@ import ./work
 // An offer, with what only the firm may know about it.
 pub type Pricing {
   pub readonly offer: Offer,
+  // For each option with a list price, what it would cost without. This is none for the others.
+  pub readonly calculated: List<Charge?>,
   // That of the first pick whose quote would have one.
   pub readonly warning: Warning?,
   picks: Picks,
@@ -66,7 +68,11 @@ pub fn Pricing.of(sheet: Sheet) -> Pricing {
   quoted = all.prices()
   offer = offer_for(all, quoted)
   check_every_pick(offer, all, quoted)
-  Pricing { offer, warning: first_warning(quoted), picks: all }
+  calculated = List.filled_by(all.options.size, at => {
+    all.options[at].list_price.map(_ => calculated_charge(sheet.terms, quoted, at))
+  })
+
+  Pricing { offer, calculated, warning: first_warning(quoted), picks: all }
 }
 
 // A list price can't be raised, and no other price makes up for it. So an offer that would sell

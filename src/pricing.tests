@@ -183,6 +183,10 @@ fn check_against_quotes(sheet: Sheet) {
   priced = Pricing.of(sheet)
   expect priced.offer.options.map(option => Text(option.name)) == names
   expect net_prices(priced) == [base] + offered.values()
+  for at, name in names {
+    expect priced.calculated[at]?.net == if listed[name] is none { none } else { calculated[name] }
+  }
+
   for pick, set in sets {
     nets = set.map(name => offered[name]) + [base]
     net = nets.sum()
