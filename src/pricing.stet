@@ -21,6 +21,18 @@ pub type Pricing {
 }
   claim @offer.options.size == @picks.options.size
   claim pays_for_every_pick(@offer, @picks)
+  claim keeps_list_prices(@offer, @picks.sheet)
+
+// A client who has been told a feature's list price never finds another price under its name.
+spec fn keeps_list_prices(offer: Offer, sheet: Sheet) -> Bool {
+  every option in offer.options {
+    every feature in sheet.features {
+      if feature.name == option.name and feature.list_price is some(listed) {
+        option.item.charge.net == listed.units
+      }
+    }
+  }
+}
 
 // Whichever options a client picks, the firm doesn't lose money in more trials than it chose to.
 spec fn pays_for_every_pick(offer: Offer, all: Picks) -> Bool {
@@ -57,9 +69,19 @@ pub fn ListPricesTooLow.message(self) -> Text {
 pub fn Pricing.of(sheet: Sheet) -> Pricing {
   claim succeeds
     == (Picks.of(sheet) returns all and pays_for_every_pick(offer_for(all, all.prices()), all))
+
+  // Only a list price that's below what its option can add leaves a pick short.
+  claim if Picks.of(sheet) returns all and list_prices_cover_rises(all.options, all.prices()) {
+    succeeds
+  }
+
   claim if succeeds { result.picks.sheet == sheet }
   claim if succeeds {
     result.offer == offer_for(result.picks, result.picks.prices())
+  }
+
+  claim if succeeds {
+    result.calculated == calculated_charges(result.picks, result.picks.prices())
   }
 
   claim if succeeds { result.warning == first_warning(result.picks.prices()) }
@@ -68,16 +90,18 @@ pub fn Pricing.of(sheet: Sheet) -> Pricing {
   quoted = all.prices()
   offer = offer_for(all, quoted)
   check_every_pick(offer, all, quoted)
-  calculated = List.filled_by(all.options.size, at => {
-    all.options[at].list_price.map(_ => calculated_charge(sheet.terms, quoted, at))
-  })
-
+  calculated = calculated_charges(all, quoted)
   Pricing { offer, calculated, warning: first_warning(quoted), picks: all }
 }
 
 // A list price can't be raised, and no other price makes up for it. So an offer that would sell
 // some pick for too little is refused.
 fn check_every_pick(offer: Offer, all: Picks, quoted: [NetPrice]) {
+  proved require quoted.size == all.count()
+  proved require every pick in 0..all.count() { all.work(pick).has_price(quoted[pick].net) }
+  claim succeeds == pays_for_every_pick(offer, all)
+
+  proof quoted_prices_are_just_enough(offer, all, quoted)
   shortfalls = List.filled_by(quoted.size, pick => quoted[pick].net - total_of(offer, pick).net)
   worst = shortfalls.find_max_by(shortfall => shortfall) else panic("there's always the empty pick")
   if shortfalls[worst] <= 0 { return }
@@ -98,15 +122,24 @@ fn check_every_pick(offer: Offer, all: Picks, quoted: [NetPrice]) {
 fn offer_for(all: Picks, quoted: [NetPrice]) -> Offer {
   proved require quoted.size == all.count()
   proved require every pick in 0..all.count() { all.work(pick).has_price(quoted[pick].net) }
-  claim result.options.size == all.options.size and pays_for_every_pick(result, all)
+  claim result.options.size == all.options.size and keeps_list_prices(result, all.sheet)
+  claim if list_prices_cover_rises(all.options, quoted) { pays_for_every_pick(result, all) } by {
+    covered_rises_pay_for_every_pick(result, all, quoted)
+  }
+
   claim is_charge_for(result.base.charge, quoted[no_options].net, all.sheet.terms)
   claim every at in 0..all.options.size {
     result.options[at].name == all.options[at].name
-      and is_charge_for(result.options[at].item.charge, greatest_rise(quoted, at), all.sheet.terms)
+      and is_option_charge(
+        result.options[at].item.charge,
+        all.options[at],
+        greatest_rise(quoted, at),
+        all.sheet.terms,
+      )
   }
 
   terms = all.sheet.terms
-  offer = Offer {
+  Offer {
     project: terms.project,
     client: terms.client,
     valid_until: terms.valid_until,
@@ -114,16 +147,20 @@ fn offer_for(all: Picks, quoted: [NetPrice]) -> Offer {
     base: item(all.sheet.included_tasks(), rounded_charge(terms, quoted[no_options].net)),
     options: List.filled_by(all.options.size, at => priced_option(all, quoted, at)),
   }
-
-  proof covered_rises_pay_for_every_pick(offer, all, quoted)
-  offer
 }
 
 fn priced_option(all: Picks, quoted: [NetPrice], at: OptionPosition) -> Option {
   require at < all.options.size
   claim result.name == all.options[at].name
-  claim is_charge_for(result.item.charge, greatest_rise(quoted, at), all.sheet.terms)
-  claim covers_every_rise(result.item.charge.net, quoted, at)
+  claim is_option_charge(
+    result.item.charge,
+    all.options[at],
+    greatest_rise(quoted, at),
+    all.sheet.terms,
+  )
+  claim if list_prices_cover_rises(all.options, quoted) {
+    covers_every_rise(result.item.charge.net, quoted, at)
+  }
 
   (feature, terms) = (all.options[at], all.sheet.terms)
   charge = if feature.list_price is some(listed) {
@@ -133,6 +170,26 @@ fn priced_option(all: Picks, quoted: [NetPrice], at: OptionPosition) -> Option {
   }
 
   Option { name: feature.name, item: item(all.sheet.tasks_of(feature), charge) }
+}
+
+// The net price is the feature's list price, or else the rise rounded up to the step.
+spec fn is_option_charge(charge: Charge, feature: Feature, rise: Int, terms: Terms) -> Bool {
+  listed = feature.list_price else return is_charge_for(charge, rise, terms)
+  charge.net == listed.units and is_rounded_percent(charge.vat, charge.net, terms.vat)
+}
+
+fn calculated_charges(all: Picks, quoted: [NetPrice]) -> List<Charge?> {
+  claim result.size == all.options.size
+  claim every at in 0..all.options.size {
+    (result[at] is none) == (all.options[at].list_price is none)
+      and if result[at] is some(charge) {
+        is_charge_for(charge, greatest_rise(quoted, at), all.sheet.terms)
+      }
+  }
+
+  List.filled_by(all.options.size, at => {
+    all.options[at].list_price.map(_ => calculated_charge(all.sheet.terms, quoted, at))
+  })
 }
 
 // What an option costs if it has no list price.
@@ -148,6 +205,13 @@ spec fn covers_every_rise(amount: Int, quoted: [NetPrice], at: OptionPosition) -
         toggled(pick, at) < quoted.size
           and quoted[toggled(pick, at)].net - quoted[pick].net <= amount
       }
+  }
+}
+
+spec fn list_prices_cover_rises(options: [Feature], quoted: [NetPrice]) -> Bool {
+  every at, option in options {
+    at < max_options
+      and if option.list_price is some(listed) { covers_every_rise(listed.units, quoted, at) }
   }
 }
 
