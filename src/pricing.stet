@@ -101,7 +101,6 @@ fn check_every_pick(offer: Offer, all: Picks, quoted: [NetPrice]) {
   proved require every pick in 0..all.count() { all.work(pick).has_price(quoted[pick].net) }
   claim succeeds == pays_for_every_pick(offer, all)
 
-  proof quoted_prices_are_just_enough(offer, all, quoted)
   shortfalls = List.filled_by(quoted.size, pick => quoted[pick].net - total_of(offer, pick).net)
   worst = shortfalls.find_max_by(shortfall => shortfall) else panic("there's always the empty pick")
   if shortfalls[worst] <= 0 { return }

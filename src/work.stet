@@ -96,12 +96,6 @@ pub proof fn a_higher_price_covers(work: Work, net: Int, higher: Int) {
   claim work.is_covered_by(higher)
 }
 
-pub proof fn a_lower_price_falls_short(work: Work, net: Int, lower: Int) {
-  require work.has_price(net), lower < net
-
-  claim not work.is_covered_by(lower)
-}
-
 pub proof fn more_work_never_costs_less(less: Work, low: Int, more: Work, high: Int) {
   require less.terms == more.terms, less.has_price(low), more.has_price(high)
   require every trial in 0..less.terms.trials { less.effort(trial) <= more.effort(trial) }

@@ -1,22 +1,6 @@
 // Why prices that cover each option's greatest rise add up to enough for any pick.
 part of pricing
 
-proof fn quoted_prices_are_just_enough(offer: Offer, all: Picks, quoted: [NetPrice]) {
-  require quoted.size == all.count()
-  require every pick in 0..all.count() { all.work(pick).has_price(quoted[pick].net) }
-
-  claim every pick in 0..all.count() {
-    all.work(pick).is_covered_by(net_total(offer, pick))
-      == (quoted[pick].net <= net_total(offer, pick))
-  } by {
-    if quoted[pick].net <= net_total(offer, pick) {
-      work.a_higher_price_covers(all.work(pick), quoted[pick].net, net_total(offer, pick))
-    } else {
-      work.a_lower_price_falls_short(all.work(pick), quoted[pick].net, net_total(offer, pick))
-    }
-  }
-}
-
 proof fn covered_rises_pay_for_every_pick(offer: Offer, all: Picks, quoted: [NetPrice]) {
   require quoted.size == all.count(), offer.options.size == all.options.size
   require every pick in 0..all.count() { all.work(pick).has_price(quoted[pick].net) }
