@@ -85,6 +85,12 @@ fn options_of(sheet: Sheet) -> List<Feature> {
     not feature.is_on and feature.offer_when_off and not sheet.tasks_of(feature).is_empty()
   })
 
+  // Without these steps, the proof needs the prover's longer search.
+  prove every feature in sheet.features {
+    sheet.tasks_of(feature).is_empty() == every task in sheet.tasks { task.feature != feature.name }
+  }
+
+  prove offered == sheet.features.filter(feature => is_option(sheet, feature))
   offered.sorted_by(feature => feature.name[..])
 }
 
