@@ -4,7 +4,7 @@ import ./samples {
   SheetPlan, bank_and_courier, bare_portal, portal, switched_on, with_list_price, with_options,
   without_list_prices,
 }
-import ./sheet { ListPrice, Risk, Zloty }
+import ./sheet { ListPrice, Risk }
 
 // The base's comes first.
 fn net_prices(priced: Pricing) -> List<Grosze> {

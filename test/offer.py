@@ -1,6 +1,6 @@
 #!/usr/bin/env python3
 """Opens and exports an offer of 120 tasks and ten options on a pseudo-terminal, and compares its
-prices with the firm's quotes for some picks."""
+prices with the firm's quotes for some picks. Then it gives them list prices."""
 import json
 import os
 import random
@@ -23,8 +23,8 @@ tasks = [
 ]
 
 
-def write_sheet(path, pick):
-    features = [{"name": f"feature {n}", "is_on": n in pick} for n in range(10)]
+def write_sheet(path, pick, **fields):
+    features = [{"name": f"feature {n}", "is_on": n in pick, **fields} for n in range(10)]
     with open(path, "w") as file:
         json.dump({"tasks": tasks, "risks": risks, "features": features}, file)
 
@@ -60,6 +60,17 @@ for size in range(11):
     write_sheet("picked.json", pick)
     [quoted] = grosze("Net price", printed("picked.json", "--print"))
     assert quoted <= base + sum(options[n] for n in pick), pick
+
+for list_price in 100_000_000, 99_999_999.99:
+    write_sheet("listed.json", [], list_price=list_price)
+    listed = printed("listed.json", "--print-offer")
+    assert grosze("Cena netto", listed) == [base] + [round(100 * list_price)] * 10, listed
+    assert printed("listed.json", "--print") == printed("plans/large.json", "--print")
+
+write_sheet("free.json", [], list_price=0)
+refused = subprocess.run([terminal.PROGRAM, "free.json", "--print-offer"], capture_output=True)
+assert (refused.returncode, refused.stdout) == (1, b""), refused
+assert refused.stderr.count(b"calculated") == 10, refused
 
 # --offer may name a file outside the working folder, but not a link to where the quote will go.
 os.chdir("plans")
