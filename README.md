@@ -47,7 +47,9 @@ It's laid out for 80 by 24 or larger. Changes are saved as you make them.
 The export gives a luck range among its assumptions: the net prices that another seed could give. If either end is more than 5% from the price, the screen's last row and the export warn that the price hangs on the seed. That's usual when a large risk's chance and the confidence add up to about 100%, and then more trials don't help. If there are too few trials to give a range, they warn of that instead.
 
 ## The client's offer
-What features "add" doesn't sum, so the offer has prices of its own. Its base is the work that's in the price. Each feature that's off and has tasks is an option, unless its form says no to "Offer when off", which the table marks with ✗. There can be ten options. Each costs the most that it adds to any pick of the others, so whichever a client picks, the sum pays for the whole project at your confidence or better. Prices are rounded up to the step.
+What features "add" doesn't sum, so the offer has prices of its own. Its base is the work that's in the price. Each feature that's off and has tasks is an option, unless its form says no to "Offer when off", which the table marks with ✗. There can be ten options. Each one's calculated price is the most that it adds to any pick of the others, so whichever a client picks, the sum pays for the whole project at your confidence or better. Those prices and the base's are rounded up to the step.
+
+To offer an option at a price of your own, give its feature's form a net "List price, zł". That's used as it is, and the offer's screen shows the calculated price beside it. It may be the lower of the two, or 0. But if any pick would then no longer pay for its work at your confidence, the offer is refused, and says how much is missing and which list prices to raise.
 
 Tick options to see a pick's total and its confidence. Ticks change neither the sheet nor the document. The offer warns if any pick's price hangs on the seed. The document is in Polish, and has only the names of the offered work and its prices.
 
@@ -66,10 +68,10 @@ These hold for every sheet. They're about calls that finish, and don't show that
 | The luck range | It contains the net price. Its ends are the net prices of the totals at the two places that NOTES.md gives, and there's no range just when one of those is outside the trials. A quote has the warning of too few trials just then, and the warning about the seed just when an end is more than 5% from the price. | The wording, where the export puts the range and the warning, and that the screen shows the warning in full. |
 | What a row adds | Switching a feature, deleting a risk or setting its chance to 0 moves the net price by exactly what that row is said to add. The risks' share of the price is what it would lose with no risks, and no one risk adds more than that. Each risk and feature has one amount, and the dearest risk comes first. No amount of money that's shown or exported is negative. | That each figure is written correctly and beside its own row, and that a chosen risk lights up just its own tasks. |
 | Row order | With the same terms and seed, reordering the tasks, risks and features changes no trial's total, nor the effort, the price, the luck range, the VAT or anything that a row adds. | That it changes no byte of the export, and that the order of one task's marks doesn't matter. |
-| The offer's options | They're just the features that are off, offered and have tasks, each once. The offer is refused just when there are more than ten. | Their order, and the refusal's message and exit code. |
-| The offer's prices | For every pick, the base's and its options' net prices add up to enough for all of its work in the chosen share of the trials. A pick's quoted price and luck range are those of the sheet with its options on. The base costs the quoted price with no options, and an option the most that it raises any pick's, each rounded up to the step and with its own VAT. The offer has a warning just when some pick's quote would, and it's that pick's. | That row order changes none of them, and that the offer's four settings change no byte of the firm's quote. The warning's wording, and that it's shown. |
+| The offer's options | They're just the features that are off, offered and have tasks, each once. The offer is refused just when there are more than ten, or when some pick's net total wouldn't pay for its work in the chosen share of the trials. That can't happen unless a list price is below the most that its option raises a pick's quoted price. | Their order, and each refusal's message and exit code, including the shortfall and the options that it names. |
+| The offer's prices | For every pick, the base's and its options' net prices add up to enough for all of its work in the chosen share of the trials. With a low list price, that's because it's checked on every call. A pick's quoted price and luck range are those of the sheet with its options on. The base costs the quoted price with no options, and an option's calculated price is the most that it raises any pick's, each rounded up to the step. An option costs exactly its list price, or its calculated price if it has none. Each price has its own VAT. A calculated price is kept for the screen for just the options with list prices. The offer has a warning just when some pick's quote would, and it's that pick's. | That row order changes none of them, and that list prices and the offer's four other settings change no byte of the firm's quote. The warning's wording, and that it and the calculated prices are shown. |
 | A ticked pick | Its net total is the base's price plus its options'. The confidence that's kept for the screen is the share of trials that this pays for, rounded down and 99% at most, and is never below the sheet's. | The gross total, the keys and the layout, and that no key changes the sheet while the offer is open. |
-| The client's document | Nothing, but it's written from a record that has no field for an estimate, the day rate, a risk, the confidence, the seed or a warning. | Its wording, that it lists just the offered tasks and the right prices, and that row order changes no byte of it. |
+| The client's document | Nothing, but it's written from a record that has no field for an estimate, the day rate, a risk, the confidence, the seed or a warning, nor for an option's second price or where its price came from. | Its wording, that it lists just the offered tasks and the right prices, and that row order changes no byte of it. |
 | A change | It alters only its own rows or the terms, except that tasks follow a renamed risk or feature, and lose the mark of a deleted risk. It's refused just when the sheet wouldn't be valid, and then nothing changes. | That each key and form asks for the right change, to the chosen row. src/app.tests compares the keys with a plain model. |
 | Undo | Each undo gives back the sheet as it was before the latest change, as far as the start of the session. After any change or undo, the quote that's kept for the screen is that of the current sheet. | That u undoes once, and that the screen draws that quote. |
 | Saving | Only a save, a rescue or an export changes a file. A changed sheet counts as saved only once a write of it has succeeded, and autosave leaves it either saved or with a warning. A save writes on condition that the file holds what this program read, wrote or tried to write. | That autosave runs after every key and that its warning is shown. Saving at exit, a hangup, a full disk, a failed sync, a power cut, and several leads saving at once. |
@@ -78,6 +80,7 @@ These hold for every sheet. They're about calls that finish, and don't show that
 
 ## What's checked as it runs
 - The ranges of numbers, that low ≤ likely ≤ high, and the rules of a valid sheet, at every load and change.
+- That every pick's net total reaches its quoted price, each time an offer is priced.
 - That a change is about a row that exists.
 - That nobody else has changed the sheet's file, just before each save. Another program, such as an editor, could still write between that check and the save, and what it wrote would be lost, since no backups are kept. The same goes for an export.
 - That nothing has a rescue file's name. The disk checks that as it gives the name. One with neither hard links nor a rename that refuses to replace, such as some shared folders, is checked just before, so there another program's file could arrive in between.
