@@ -57,7 +57,9 @@ Tick options to see a pick's total and its confidence. Ticks change neither the 
 If another lead has changed the file, or a save fails, the screen says NOT SAVED. When the program then ends, by q, Ctrl-C, SIGTERM or a closed terminal, it writes your sheet to a new file in the working folder, such as portal.rescue.json or portal.rescue-2.json, and names it. Open that like any other sheet. If it can't be written either, the sheet is printed as JSON.
 
 ## What's proved, and where each proof stops
-These hold for every sheet. They're about calls that finish, and don't show that the program never panics or runs out of memory.
+These hold for every sheet. They don't show that the program always finishes, or that it never crashes or runs out of memory. The next section has the limits of the checks on files.
+
+"The sheet" is the one that you have open, with your own changes. Nothing proves that its file still matches, so a quote or an offer can leave out what another lead has saved since you opened it. A "pick" is any set of the offer's options, or none. A price "covers" some work if it pays for all of it in at least the chosen share of the trials.
 
 | Subject | Proved | Only tested |
 |-|-|-|
@@ -68,15 +70,16 @@ These hold for every sheet. They're about calls that finish, and don't show that
 | The luck range | It contains the net price. Its ends are the net prices of the totals at the two places that NOTES.md gives, and there's no range just when one of those is outside the trials. A quote has the warning of too few trials just then, and the warning about the seed just when an end is more than 5% from the price. | The wording, where the export puts the range and the warning, and that the screen shows the warning in full. |
 | What a row adds | Switching a feature, deleting a risk or setting its chance to 0 moves the net price by exactly what that row is said to add. The risks' share of the price is what it would lose with no risks, and no one risk adds more than that. Each risk and feature has one amount, and the dearest risk comes first. No amount of money that's shown or exported is negative. | That each figure is written correctly and beside its own row, and that a chosen risk lights up just its own tasks. |
 | Row order | With the same terms and seed, reordering the tasks, risks and features changes no trial's total, nor the effort, the price, the luck range, the VAT or anything that a row adds. | That it changes no byte of the export, and that the order of one task's marks doesn't matter. |
-| The offer's options | They're just the features that are off, offered and have tasks, each once. The offer is refused just when there are more than ten, or when some pick's net total wouldn't pay for its work in the chosen share of the trials. That can't happen unless a list price is below the most that its option raises a pick's quoted price. | Their order, and each refusal's message and exit code, including the shortfall and the options that it names. |
-| The offer's prices | For every pick, the base's and its options' net prices add up to enough for all of its work in the chosen share of the trials. With a low list price, that's because it's checked on every call. A pick's quoted price and luck range are those of the sheet with its options on. The base costs the quoted price with no options, and an option's calculated price is the most that it raises any pick's, each rounded up to the step. An option costs exactly its list price, or its calculated price if it has none. Each price has its own VAT. A calculated price is kept for the screen for just the options with list prices. The offer has a warning just when some pick's quote would, and it's that pick's. | That row order changes none of them, and that list prices and the offer's four other settings change no byte of the firm's quote. The warning's wording, and that it and the calculated prices are shown. |
-| A ticked pick | Its net total is the base's price plus its options'. The confidence that's kept for the screen is the share of trials that this pays for, rounded down and 99% at most, and is never below the sheet's. | The gross total, the keys and the layout, and that no key changes the sheet while the offer is open. |
+| The offer's options | They're just the features that are off, offered and have tasks, each once. The offer is refused just when there are more than ten, or when some pick's net total wouldn't cover its work. Only a list price below the calculated one can leave a pick short. | Their order, and each refusal's message and exit code, including the shortfall and the options that it names. |
+| The offer's prices | The base costs the sheet's net price, rounded up to the step. An option costs exactly its list price, or its calculated price if it has none. The calculated price is the most that switching the option on raises the net price of any pick, rounded up to the step. Each price has its own VAT. | That row order changes none of them, and that list prices and the offer's other settings change no byte of the firm's quote. That the screen shows the calculated price beside a list price. |
+| The offer's warning | The offer has a warning just when the sheet's quote would have one with some pick switched on, and it's that warning. | Its wording, and that it's shown. |
+| A pick | Its net total is the base's price plus its options', and covers its work. With a list price below the calculated one, that holds only because every pick is checked each time the offer is priced. Its confidence is the share of trials that the total pays for, rounded down and 99% at most, and is never below the sheet's. | The gross total, the keys and the layout. That o prices the current sheet, and that no key changes the sheet while the offer is open. |
 | The client's document | Nothing, but it's written from a record that has no field for an estimate, the day rate, a risk, the confidence, the seed or a warning, nor for an option's second price or where its price came from. | Its wording, that it lists just the offered tasks and the right prices, and that row order changes no byte of it. |
 | A change | It alters only its own rows or the terms, except that tasks follow a renamed risk or feature, and lose the mark of a deleted risk. It's refused just when the sheet wouldn't be valid, and then nothing changes. | That each key and form asks for the right change, to the chosen row. src/app.tests compares the keys with a plain model. |
 | Undo | Each undo gives back the sheet as it was before the latest change, as far as the start of the session. After any change or undo, the quote that's kept for the screen is that of the current sheet. | That u undoes once, and that the screen draws that quote. |
-| Saving | Only a save, a rescue or an export changes a file. A changed sheet counts as saved only once a write of it has succeeded, and autosave leaves it either saved or with a warning. A save writes on condition that the file holds what this program read, wrote or tried to write. | That autosave runs after every key and that its warning is shown. Saving at exit, a hangup, a full disk, a failed sync, a power cut, and several leads saving at once. |
-| A rescue | Its only write is one that's refused if anything has that name. If it succeeds, it wrote the sheet to the file that it names. It's tried whenever the save at exit fails, and otherwise only if a check doesn't find the sheet in its file. The JSON is printed just when the rescue fails. | That check, and that each ending reaches the save at exit, even while the program is busy. The files' names, the message, the exit code, and several leads ending at once. |
-| Exporting | An export writes the open offer's document to the offer's path, or else the current sheet's quote to the quote's path. It first checks that the file isn't the sheet's, and that an offer's isn't the quote's. Unless it's told to replace the file, it writes on condition that there's no other text there. | What the quote says: its terms, its price and its tables. That the checks know those files by other names, that only y tells it to replace, and several leads exporting at once. |
+| Saving | Only a save, a rescue or an export changes a file. A changed sheet counts as saved only once a write of it has succeeded, and autosave leaves it either saved or with a warning. A save writes only if the file holds what the program expects to find there. | That what it expects is the version that you opened or last saved, so that another lead's save is never replaced. That autosave runs after every key and that its warning is shown. Saving at exit, a hangup, a full disk, a failed sync and a power cut. |
+| A rescue | It only writes under a name that nothing has yet. If it succeeds, it wrote the sheet to the file that it names. It's tried whenever the save at exit fails, and otherwise only if a last check doesn't find the sheet in its file. The JSON is printed just when the rescue fails. | That last check, and that each ending reaches the save at exit, even while the program is busy. What's printed, the files' names, the message, the exit code, and several leads ending at once. |
+| Exporting | An export can only write the open offer to the offer's file, or else the current sheet's quote to the quote's file. It first checks that this isn't the sheet's own file. It replaces other text only when it's told to. | That x does write the file, or says why not. What the quote says: its terms, its price and its tables. That an offer never goes to the quote's file, that the sheet's file is known by its other names, that only y tells it to replace, and several leads exporting at once. |
 
 ## What's checked as it runs
 - The ranges of numbers, that low ≤ likely ≤ high, and the rules of a valid sheet, at every load and change.
