@@ -197,7 +197,7 @@ fn run(options: Options) -> u8 {
   }
 }
 
-fn main() -> u8 {
+pub fn main() -> u8 {
   options = cli.read<Options>("estimate") catch e { return cli.report(e) }
   run(options) catch failure { io.report(1, "estimate: {failure.message}") }
 }
