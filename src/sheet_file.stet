@@ -1,5 +1,6 @@
 // Loads and saves a sheet. Leads share these files, so a save never replaces somebody else's.
 import file_changes { Snapshot }
+import io
 import ./sheet { Sheet }
 
 pub type SheetFile {
@@ -37,11 +38,15 @@ pub fn SheetFile.save(edit self, path: Path, sheet: Sheet) {
     }
   }
 
-  // A write may only replace what this program read, wrote or tried to write.
+  // A write may only replace what this program read or wrote.
   claim before Snapshot.replace_if_unchanged(replaced, _, _, _) {
     replaced.bytes == old @snapshot.bytes
-      or (old @in_doubt is some(tried) and replaced.bytes == tried.to_json().into_bytes())
   }
+
+  // What's in the file only becomes this lead's own by a write that may have put it there.
+  claim @snapshot.bytes == old @snapshot.bytes
+    or Snapshot.replace_if_unchanged returned _
+    or Snapshot.replace_if_unchanged failed io.Error { reason: :other, .. }
 
   if @in_doubt is some(attempted) {
     if file_changes.snapshot(path).bytes == attempted.to_json().into_bytes() {

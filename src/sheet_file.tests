@@ -93,3 +93,62 @@ test "after two failed saves, a sheet only counts as saved if it's on the disk" 
   Disk.restart(0)
   expect on_disk() == next
 }
+
+// With so few, leads often save the same sheet as each other.
+type OneOfThree = Int where 0 <= it <= 2
+type CallCount = Int where 0 <= it <= 30
+type Fault = full_disk | syncs_fail_after(OneOfThree) | one_call_fails_after(CallCount)
+data Attempt { lead: OneOfThree, seed: OneOfThree, fault: Fault? = none }
+
+// Returns whether the save succeeded.
+fn Attempt.make(self, edit file: SheetFile) -> Bool {
+  match @fault {
+    some(:full_disk) => Fs.free_bytes = 0
+    some(:syncs_fail_after(count)) => Fs.syncs_before_failure = count
+    some(:one_call_fails_after(count)) => Fs.failing_calls = [count]
+    none => {}
+  }
+
+  var has_succeeded = true
+  file.save("sheet.json", version(@seed)) catch _ { has_succeeded = false }
+  Fs.free_bytes = 1_000_000
+  Fs.syncs_before_failure = none
+  Fs.failing_calls = []
+  has_succeeded
+}
+
+// This goes by what happens on the disk, and not by what a SheetFile believes.
+fn check_attempts(attempts: [Attempt]) {
+  run_as_written()
+  io.save("sheet.json", version(0).to_json())
+  var files = List.filled(3, SheetFile.open("sheet.json"))
+  var opened_or_written = List.filled(3, version(0))
+  for attempt in attempts {
+    before = on_disk()
+    is_own = before == opened_or_written[attempt.lead]
+    has_succeeded = attempt.make(edit files[attempt.lead])
+    if is_own {
+      if attempt.fault is none { expect has_succeeded and on_disk() == version(attempt.seed) }
+      opened_or_written[attempt.lead] = on_disk()
+    } else {
+      expect on_disk() == before
+    }
+  }
+}
+
+test "a lead can replace just what they opened or last wrote" (attempts: List<Attempt>) {
+  check_attempts(attempts)
+}
+
+test "wherever a save fails, another lead's save of the same sheet isn't taken for it" {
+  fault: Fault = match each(0..3) {
+    0 => :full_disk
+    1 => :syncs_fail_after(each(0..3))
+    else => :one_call_fails_after(each(0..31))
+  }
+
+  (failing, theirs) = (Attempt { lead: 0, seed: 1, fault }, Attempt { lead: 1, seed: 1 })
+  undo = Attempt { lead: 0, seed: 0 }
+  check_attempts([failing, theirs, undo])
+  check_attempts([theirs, failing, undo])
+}
