@@ -18,6 +18,7 @@
 12. The client's name, the date, the rounding step, "Offer when off" and list prices change no byte of the firm's quote.
 13. An option with a list price is never offered at any other price.
 14. The client's document words an option with a list price like any other, and never gives its calculated price as well.
+15. No keys, in any order, make one lead's program replace what another lead has saved since it opened the sheet. A save replaces only what that lead opened or last saved, and happening to match another lead's save doesn't count.
 
 ## Other rules
 - Effort is in person-days, to a hundredth. Each task's effort and each risk's growth of it round to the nearest hundredth.
@@ -38,7 +39,9 @@
 - Risks are listed by cost, and numbered by their place in the sheet.
 - Every change runs all the trials again, and the screen waits for them. At 10 000 trials that's under 0.1 s for 100 tasks, and about 1 s for 1 000.
 - A change is saved as soon as its trials have run, before the next key is handled. Keys that are still waiting at a signal are dropped. A missing file is created at the first change. A file that isn't a valid sheet is refused and left alone.
-- If a save fails, or somebody else has changed the file, the screen says NOT SAVED, and the save is tried again four times a second, and for up to 5 s at exit. A save whose sync fails has failed too, and is written again.
+- If a lead's change can't be saved, because the save fails or somebody else has changed the file, the screen says NOT SAVED, and the save is tried again four times a second, and for up to 5 s at exit. A lead with no unsaved changes doesn't see it.
+- A save whose sync fails has failed too, and is written again. But if the file can't be read just afterward, what that save left there counts as somebody else's.
+- A lead whose sheet is the very one that another lead has saved has no unsaved changes, for as long as that lasts. So there's no NOT SAVED and no rescue, and the exit code is the usual one.
 - A sheet that's still unsaved at exit goes to a rescue file in the working folder, as NOT SAVED says it will. For plans/portal.json that's portal.rescue.json, or if anything has that name, portal.rescue-2.json, and so on. A name is cut short to fit 255 bytes. The message gives the reason and names the file. Only if the rescue fails too is the sheet printed as JSON. Either way the exit code is 1, unless a signal ended the program.
 - A lead's saved changes are rescued too, if somebody has changed or deleted the file by the time of the exit. No save failed, so the exit code is the usual one.
 - After a signal, the program takes as long as it needs to finish the trials that are under way and keep the sheet. If its terminal has frozen, that lasts until the terminal wakes or is closed.

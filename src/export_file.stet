@@ -59,7 +59,7 @@ pub fn export_if_asked(edit app: App, paths: Paths, is_sheet_new: Bool) {
       return
     }
 
-    found = snapshot(path)
+    found = sheet_file.snapshot_of(path)
     if request is :keeping_old and found.bytes is some(contents) and contents != document {
       app.dialog = :replace_export("{path.display()}")
     } else {
@@ -86,15 +86,6 @@ fn is_the_quote(path: Path, quote_path: Path) -> Bool {
 fn destination(path: Path) -> Path {
   // A default name is `invalid` here, and an export follows no link that has one.
   file_details.resolve_link(path) catch io.Error { reason: :invalid, .. } { path }
-}
-
-// Unlike `file_changes.snapshot`, this refuses a pipe or a terminal, whose end might never come.
-fn snapshot(path: Path) -> Snapshot {
-  file = file_details.open_regular_file(path) catch io.Error { reason: :missing, .. } {
-    return Snapshot { bytes: none }
-  }
-
-  Snapshot { bytes: file.read_all() }
 }
 
 // For "plans/portal.json" and "quote", this is "portal.quote.txt".

@@ -61,9 +61,15 @@ fn open(path: Path) -> SheetFile {
 // tried again for as long as there's something to save.
 fn autosave(path: Path, edit state: State) {
   // Before the next key is read, the sheet is in its file, or else there's a warning to show.
-  claim state.file.holds(state.app.book.sheet) or state.app.save_problem is not none
+  claim state.file.holds(state.app.book.sheet)
+    or sheet_file.is_at(path, state.app.book.sheet) returned true
+    or state.app.save_problem is not none
 
-  if state.app.save_problem is not none and not ui.every("retry", retry_interval) { return }
+  if state.app.save_problem is none and state.file.holds(state.app.book.sheet) { return }
+
+  // The timer also runs while it's another lead's save that has this sheet, since they may move on.
+  is_retry_due = ui.every("retry", retry_interval)
+  if state.app.save_problem is not none and not is_retry_due { return }
   state.app.save_problem = none
   state.file.save(path, state.app.book.sheet) catch e { state.app.save_problem = "{e}" }
 }
@@ -75,7 +81,11 @@ fn save_or_rescue(path: Path, stem: Str, edit file: SheetFile, opened: Sheet, cu
     or sheet_file.is_at(path, current) returned true
     or rescue(current, stem) called
   claim fails == (SheetFile.save failed _)
-  claim if fails { rescue(current, stem) called } else { file.holds(current) }
+  claim if fails { rescue(current, stem) called }
+  claim if succeeds {
+    file.holds(current) or sheet_file.is_at(path, current) returned true
+  }
+
   claim before rescue(_, _) { SheetFile.save failed _ or sheet_file.is_at returned false }
   claim (Console.print called) == (rescue failed _)
 

@@ -1,5 +1,6 @@
 // Loads and saves a sheet. Leads share these files, so a save never replaces somebody else's.
 import file_changes { Snapshot }
+import file_details
 import io
 import ./sheet { Sheet }
 
@@ -7,9 +8,8 @@ pub type SheetFile {
   // The sheet that was last loaded or saved, and the bytes that the file then held.
   pub readonly saved: Sheet,
   snapshot: Snapshot,
-  // A save that failed may still have reached the file.
-  in_doubt: Sheet? = none,
-  // If it did, a power cut could undo it, so the sheet has to be written again.
+  // A save that failed may still have reached the file. A power cut could undo that, so the sheet
+  // has to be written again.
   is_synced: Bool = true,
 }
 
@@ -22,14 +22,13 @@ pub fn SheetFile.open(path: Path) -> SheetFile {
 
 pub fn SheetFile.exists(self) -> Bool { @snapshot.bytes is not none }
 
-pub fn SheetFile.holds(self, sheet: Sheet) -> Bool {
-  @in_doubt is none and @is_synced and @saved == sheet
-}
+pub fn SheetFile.holds(self, sheet: Sheet) -> Bool { @is_synced and @saved == sheet }
 
-// Fails with `changed` if the file isn't as this program left it.
+// Fails with `changed` if the file isn't as this program left it, unless another lead has saved
+// this very sheet there. Then there's nothing to write, but the save is still theirs.
 pub fn SheetFile.save(edit self, path: Path, sheet: Sheet) {
   claim never uses files except [files.read, Snapshot.replace_if_unchanged]
-  claim if succeeds { @holds(sheet) }
+  claim if succeeds { @holds(sheet) or is_at(path, sheet) returned true }
 
   // A sheet only comes to count as saved by a write of it that succeeds.
   claim if @holds(sheet) and not (old @is_synced and old @saved == sheet) {
@@ -48,17 +47,30 @@ pub fn SheetFile.save(edit self, path: Path, sheet: Sheet) {
     or Snapshot.replace_if_unchanged returned _
     or Snapshot.replace_if_unchanged failed io.Error { reason: :other, .. }
 
-  if @in_doubt is some(attempted) {
-    if file_changes.snapshot(path).bytes == attempted.to_json().into_bytes() {
-      @record(attempted, is_synced: false)
+  if @holds(sheet) { return }
+  @write(path, sheet) catch e {
+    // After a failed sync, what's in the file may be this lead's own write, which isn't safe yet.
+    if not (e.reason is :changed and @is_synced and is_at(path, sheet)) { fail e }
+  }
+}
+
+// Another lead may save the same bytes. So a write that fails only counts as having reached the
+// file if they weren't there just before it, and are just after.
+fn SheetFile.write(edit self, path: Path, sheet: Sheet) {
+  if snapshot_of(path).bytes != @snapshot.bytes { fail io.error(path, :changed) }
+  contents = sheet.to_json()
+  @snapshot.replace_if_unchanged(path, contents) catch e {
+    // With any reason but `other`, nothing was written.
+    if e.reason is not :other { fail e }
+    found = snapshot_of(path) catch _ {
+      @is_synced = false
+      fail e
     }
 
-    @in_doubt = none
+    if found.bytes == contents.into_bytes() { @record(sheet, is_synced: false) }
+    fail e
   }
 
-  if @holds(sheet) { return }
-  @in_doubt = sheet
-  @snapshot.replace_if_unchanged(path, sheet.to_json())
   @record(sheet, is_synced: true)
 }
 
@@ -67,9 +79,18 @@ fn SheetFile.record(edit self, sheet: Sheet, is_synced: Bool) {
   self = SheetFile { saved: sheet, snapshot, is_synced }
 }
 
-// Returns whether the file opens as this sheet now. One that can't be read doesn't.
+// Returns whether the file opens as this sheet now. One that's missing or can't be read doesn't.
 pub fn is_at(path: Path, sheet: Sheet) -> Bool {
-  (SheetFile.open(path).saved == sheet) catch _ { false }
+  (snapshot_of(path).bytes is some(bytes) and Sheet.from_json(bytes) == sheet) catch _ { false }
+}
+
+// Unlike `file_changes.snapshot`, this refuses a pipe or a terminal, whose end might never come.
+pub fn snapshot_of(path: Path) -> Snapshot {
+  file = file_details.open_regular_file(path) catch io.Error { reason: :missing, .. } {
+    return Snapshot { bytes: none }
+  }
+
+  Snapshot { bytes: file.read_all() }
 }
 
 // For "plans/portal.json", this is "portal".

@@ -152,3 +152,22 @@ test "wherever a save fails, another lead's save of the same sheet isn't taken f
   check_attempts([failing, theirs, undo])
   check_attempts([theirs, failing, undo])
 }
+
+test "a save that may have reached a file that then can't be read doesn't count as saved" {
+  var file = saved_once()
+  Fs.syncs_before_failure = 1
+  Fs.failing_calls = [each(0..40)]
+  expect file.save("sheet.json", version(11)) fails _
+
+  Fs.syncs_before_failure = none
+  Fs.failing_calls = []
+  next = version(each(10, 11))
+  file.save("sheet.json", next) catch io.Error { reason: :changed, .. } {
+    expect on_disk() == version(11) and not file.holds(next)
+    return
+  }
+
+  expect on_disk() == next
+  Disk.restart(0)
+  expect on_disk() == next
+}
