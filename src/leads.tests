@@ -1,6 +1,6 @@
 // Several leads run the real program on one simulated disk, each with a terminal of their own.
 import extra/tui
-import server/scenarios { HostProcess, main_host, read_file, start_command, wait }
+import server/scenarios { HostProcess, main_host, read_file, start_command, wait, write_file }
 import ./main
 import ./quote { Quote }
 import ./sheet { Sheet }
@@ -43,9 +43,9 @@ fn late_lead(keys: Str) -> Lead {
   late
 }
 
-fn sheet_in(name: Str) -> Sheet {
-  Sheet.from_json(read_file(name) else panic("there's no {name}"))
-}
+fn text_in(name: Str) -> Text { read_file(name) else panic("that file exists") }
+
+fn sheet_in(name: Str) -> Sheet { Sheet.from_json(text_in(name)) }
 
 // The confidence, and the net price in grosze.
 fn price_in(name: Str) -> (Int, i128) {
@@ -102,5 +102,52 @@ test "a change that another lead had saved too is NOT SAVED once they've moved o
     expect Lead.new().quit_after("+") == 0
     expect late.press("").contains("NOT SAVED") and late.quit_after("") == 1
     expect price_in("portal.rescue.json") == (80, 203_968_00)
+  })
+}
+
+const outdated = "Not exported: the sheet's file has changed. Quit and open it again."
+
+test "neither document is exported after another lead's save, until the sheet is opened again" {
+  keys = each("", "o", "+", "+o", "+u", "+uo")
+  with_portal(() => {
+    late = late_lead("2")
+    is_unsaved = keys.contains("+") and not keys.contains("u")
+    expect late.press(keys).contains("NOT SAVED") == is_unsaved
+    screen = late.press("x")
+    expect screen.contains(outdated) and screen.contains("NOT SAVED") == is_unsaved
+    expect late.quit_after("") == if is_unsaved { 1 } else { 0 }
+    expect not has_file("portal.quote.txt") and not has_file("portal.offer.txt")
+
+    expect Lead.new().quit_after("ox") == 0
+    expect text_in("portal.offer.txt").contains("Cena netto   204 000,00 zł")
+    expect text_in("portal.offer.txt").contains("Store release\nCena netto   39 200,00 zł")
+  })
+}
+
+test "a lead whose screen has the very sheet that another saved can export it" {
+  with_portal(() => {
+    expect late_lead("2").press("2x").contains("Exported to")
+    expect text_in("portal.quote.txt").contains("Net price    203 968,00 zł")
+  })
+}
+
+test "y is refused if another lead has saved since the question" {
+  (keys, name) = each(("x", "portal.quote.txt"), ("ox", "portal.offer.txt"))
+  with_portal(() => {
+    write_file(name, "other text")
+    late = Lead.new()
+    expect late.press(keys).contains("Replace")
+    expect Lead.new().quit_after("2") == 0
+    expect late.press("y").contains(outdated) and text_in(name) == "other text"
+    expect not late.press("x").contains("Replace")
+  })
+}
+
+test "a new sheet that another lead saves first is only exported while the screen matches it" {
+  with_portal(() => {
+    late = Lead.new("new.json")
+    expect Lead.new("new.json").quit_after("+") == 0
+    expect late.press("x").contains(outdated) and not has_file("new.quote.txt")
+    expect late.press("+x").contains("Exported to")
   })
 }
