@@ -1,7 +1,12 @@
 // Several leads run the real program on one simulated disk, each with a terminal of their own.
 import extra/tui
-import server/scenarios { HostProcess, main_host, read_file, start_command, wait, write_file }
+import server/scenarios {
+  HostProcess, main_host, read_file, remove_file, start_command, wait, write_file,
+}
+import ./driver { quick_portal }
+import ./export
 import ./main
+import ./pricing { Pricing }
 import ./quote { Quote }
 import ./sheet { Sheet }
 
@@ -149,5 +154,51 @@ test "a new sheet that another lead saves first is only exported while the scree
     expect Lead.new("new.json").quit_after("+") == 0
     expect late.press("x").contains(outdated) and not has_file("new.quote.txt")
     expect late.press("+x").contains("Exported to")
+  })
+}
+
+type Who = ann | bo
+
+table Move | keys: Str {
+  raise    | "+"
+  lower    | "-"
+  undo     | "u"
+}
+
+table Document | key_to_open: Str {
+  quote        | ""
+  offer        | "o"
+}
+
+fn Document.text_for(self, sheet: Sheet) -> Text {
+  match self {
+    :quote => export.document(sheet)
+    :offer => Pricing.of(sheet).offer.document()
+  }
+}
+
+data Turn { who: Who, move: Move, document: Document, exporter: Who }
+type Turns = List<Turn> where it.size <= 5
+
+test "x exports the sheet that's in the file, or else nothing" (turns: Turns) {
+  with_portal(() => {
+    write_file("portal.json", quick_portal().to_json())
+    leads = [Lead.new(), Lead.new()]
+    for turn in turns {
+      leads[Int(turn.who)].press(turn.move.keys)
+      saved = sheet_in("portal.json")
+      exporter = leads[Int(turn.exporter)]
+      is_current = exporter.press("").contains("Net price at {saved.terms.confidence}%")
+      screen = exporter.press("{turn.document.key_to_open}x")
+      exporter.press("\x1b")
+
+      name: Text = "portal.{turn.document.name}.txt"
+      if is_current {
+        expect text_in(name) == turn.document.text_for(saved)
+        remove_file(name)
+      } else {
+        expect not has_file(name) and screen.contains(outdated)
+      }
+    }
   })
 }
