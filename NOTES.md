@@ -19,6 +19,7 @@
 13. An option with a list price is never offered at any other price.
 14. The client's document words an option with a list price like any other, and never gives its calculated price as well.
 15. No keys, in any order, make one lead's program replace what another lead has saved since it opened the sheet. A save replaces only what that lead opened or last saved, and happening to match another lead's save doesn't count.
+16. Nothing is exported if a check just before finds that somebody else has saved a different sheet in its file.
 
 ## Other rules
 - Effort is in person-days, to a hundredth. Each task's effort and each risk's growth of it round to the nearest hundredth.
@@ -49,7 +50,8 @@
 - A link in the working folder can't lead out of it. Name such a sheet by its own path.
 - Undo goes back to the start of the session.
 - The quote's export is for the firm. It's in English, and shows every estimate and the day rate.
-- An export goes to the working folder unless `--quote` names a file, which can't be a pipe or a device. It asks before it replaces a different file, and never replaces the sheet. A new sheet can't be exported until its first change is saved.
+- An export goes to the working folder unless `--quote` names a file, which can't be a pipe or a device. It asks before it replaces a different file, and never replaces the sheet. A new sheet can't be exported until it has a file.
+- At x, and again at y, an export is refused if somebody else has changed the sheet's file, unless it now opens as the sheet on the screen. A missing file or a failed save doesn't block one. A file that can't be read does, and the refusal gives the reason.
 
 ### The offer
 - The base is the work that's in the price. An option is a feature that's off, has tasks and is set to "Offer when off", as it is by default. A pick is any set of options, or none, and its quoted price is the sheet's net price with those switched on.

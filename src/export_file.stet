@@ -4,12 +4,12 @@ import file_details
 import io
 import ./app { App }
 import ./export
-import ./sheet_file
+import ./sheet_file { SheetFile }
 
 pub data Paths { sheet: Path, quote: Path, offer: Path }
 
 // What's already in the file may have been sent, so the user is asked before it's lost.
-pub fn export_if_asked(edit app: App, paths: Paths, is_sheet_new: Bool) {
+pub fn export_if_asked(edit app: App, paths: Paths, file: SheetFile) {
   claim never uses files except [files.read, Snapshot.replace_if_unchanged]
 
   // What's written is the offer that's open, or else the quote of the sheet as it stands.
@@ -21,9 +21,14 @@ pub fn export_if_asked(edit app: App, paths: Paths, is_sheet_new: Bool) {
     }
   }
 
+  // Nothing is written unless a check has just found that nobody has saved a different sheet.
+  claim before Snapshot.replace_if_unchanged(_, _, _, _) {
+    last SheetFile.outdates(file, paths.sheet, old app.book.sheet) returned false
+  }
+
   // Neither goes in the sheet's file, and the offer doesn't go in the quote's.
   claim before Snapshot.replace_if_unchanged(_, path, _, _) {
-    not is_sheet_new
+    (file.exists() or sheet_file.is_at(paths.sheet, old app.book.sheet) returned true)
       and io.is_same_file(path, paths.sheet) returned false
       and io.is_within(path, paths.sheet) returned false
       and (old app.offer is none or is_the_quote(path, paths.quote) returned false)
@@ -36,12 +41,7 @@ pub fn export_if_asked(edit app: App, paths: Paths, is_sheet_new: Bool) {
 
   request = app.export_request.take() else return
 
-  // Until the sheet has a file, there's no telling which other paths will lead to that.
-  if is_sheet_new {
-    app.notice = "Not exported: nothing has been saved in this new sheet yet."
-    return
-  }
-
+  // A quote can take seconds to work out, so that comes before the checks.
   (path, document) = if app.offer is some(open) {
     (paths.offer, open.priced.offer.document())
   } else {
@@ -49,6 +49,17 @@ pub fn export_if_asked(edit app: App, paths: Paths, is_sheet_new: Bool) {
   }
 
   {
+    if file.outdates(paths.sheet, app.book.sheet) {
+      app.notice = "Not exported: the sheet's file has changed. Quit and open it again."
+      return
+    }
+
+    // Until the sheet has a file, there's no telling which other paths will lead to that.
+    if not file.exists() and not sheet_file.is_at(paths.sheet, app.book.sheet) {
+      app.notice = "Not exported: nothing has been saved in this new sheet yet."
+      return
+    }
+
     if is_the_sheet(path, paths.sheet) {
       app.notice = "Not exported: the {app.document_name()} would replace the sheet itself."
       return

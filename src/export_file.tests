@@ -11,9 +11,17 @@ expect default_name("plans/portal.json", "offer") == "portal.offer.txt"
 
 fn paths_with(quote: Path) -> Paths { Paths { sheet: "sheet.json", quote, offer: "offer.txt" } }
 
+// A sheet whose file has gone since it was opened, which blocks no export.
+fn deleted_sheet() -> SheetFile {
+  with Fs, Disk, FileInfo, FileControl = FakeDisk.new() {
+    io.save("sheet.json", Sheet.empty().to_json())
+    SheetFile.open("sheet.json")
+  }
+}
+
 fn press(edit driver: Driver, keys: Str, quote_path: Path = "quote.txt") -> Text {
   driver.press(keys)
-  export_if_asked(edit driver.app, paths_with(quote_path), is_sheet_new: false)
+  export_if_asked(edit driver.app, paths_with(quote_path), deleted_sheet())
   driver.press("")
 }
 
@@ -40,9 +48,9 @@ test "an export that fails says so" {
 
 test "the quote never replaces the sheet" {
   var driver = Driver.new(quick_portal())
-  Fs.files["sheet.json"] = copy "the sheet".bytes
-  expect press(edit driver, "x", "./sheet.json").contains("Not exported")
-  expect Fs.files["sheet.json"] == "the sheet"
+  Fs.files["sheet.json"] = quick_portal().to_json().into_bytes()
+  expect press(edit driver, "x", "./sheet.json").contains("Not exported: the quote would replace")
+  expect Fs.files["sheet.json"] == quick_portal().to_json()
 }
 
 test "the quote doesn't take the name of a sheet whose file has been deleted" {
@@ -65,7 +73,7 @@ test "of several leads who export to one new file at once, none replaces another
   exported = tasks.map([11, 12, 13], seed => {
     var app = App.new(Sheet.of(Terms { seed, trials: 1 }, [], [], []))
     app.export_request = :keeping_old
-    export_if_asked(edit app, paths_with("quote.txt"), is_sheet_new: false)
+    export_if_asked(edit app, paths_with("quote.txt"), deleted_sheet())
     if app.notice.starts_with("Exported") { export.document(app.book.sheet) } else { "" }
   })
 
@@ -94,9 +102,46 @@ test "of several leads who export offers to one new file at once, none replaces 
     var app = App.new(Sheet.of(Terms { vat, trials: 1 }, [], [], []))
     app.open_offer()
     app.export_request = :keeping_old
-    export_if_asked(edit app, paths_with("quote.txt"), is_sheet_new: false)
+    export_if_asked(edit app, paths_with("quote.txt"), deleted_sheet())
     if app.notice.starts_with("Exported") { app.offer?.priced.offer.document() } else { none }
   })
 
   expect exported.filter_map(document => document) == [io.read_text("offer.txt")]
+}
+
+test "a file that has been changed blocks an export, unless it opens as the sheet on the screen" {
+  run_as_written()
+  contents = quick_portal().to_json()
+  var expected = "Not exported: the sheet's file has changed."
+  match each(0..5) {
+    0 => io.save("sheet.json", contents.first_bytes(100))
+    1 => io.make_folders("sheet.json")
+    2 => file_details.make_pipe("sheet.json", 0o600)
+    3 => {
+      Fs.denied = ["sheet.json"]
+      expected = `Not exported: "./sheet.json": access is denied`
+    }
+    else => {
+      io.save("sheet.json", contents.replace("\n", ""))
+      expected = "Exported"
+    }
+  }
+
+  var driver = Driver.new(quick_portal())
+  expect press(edit driver, "x").contains(expected)
+  expect Fs.files.has("quote.txt") == (expected == "Exported")
+}
+
+test "a save that failed doesn't block an export, whether or not it reached the file" {
+  run_as_written()
+  io.save("sheet.json", quick_portal().to_json())
+  var file = SheetFile.open("sheet.json"), driver = Driver.new(quick_portal())
+  driver.press("+")
+  Fs.syncs_before_failure = each(0..2)
+  expect file.save("sheet.json", driver.app.book.sheet) fails _
+
+  Fs.syncs_before_failure = none
+  driver.press("+x")
+  export_if_asked(edit driver.app, paths_with("quote.txt"), file)
+  expect Fs.files["quote.txt"].contains("Confidence is 82%")
 }

@@ -119,7 +119,7 @@ fn run_on_screen(paths: Paths, stem: Str, file: SheetFile) -> ui.Ending {
         // After a signal, the keys that are still waiting are dropped.
         ui.intercept_keys(_ => not tasks.yield_now())
         view.show(edit draft.app)
-        export_file.export_if_asked(edit draft.app, paths, not draft.file.exists())
+        export_file.export_if_asked(edit draft.app, paths, draft.file)
         autosave(paths.sheet, edit draft)
       })
     })

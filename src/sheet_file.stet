@@ -2,9 +2,12 @@
 import file_changes { Snapshot }
 import file_details
 import io
+import unix { Metadata }
 import ./sheet { Sheet }
 
 pub type SheetFile {
+  // The file as it was when it was opened. A new sheet had none.
+  at_open: Metadata?,
   // The sheet that was last loaded or saved, and the bytes that the file then held.
   pub readonly saved: Sheet,
   snapshot: Snapshot,
@@ -15,9 +18,13 @@ pub type SheetFile {
 
 // A missing file is an empty sheet. It's created at the first change.
 pub fn SheetFile.open(path: Path) -> SheetFile {
-  snapshot = file_changes.snapshot(path)
-  saved = if snapshot.bytes is some(bytes) { Sheet.from_json(bytes) } else { Sheet.empty() }
-  SheetFile { saved, snapshot }
+  file = io.open(path) catch io.Error { reason: :missing, .. } {
+    return SheetFile { at_open: none, saved: Sheet.empty(), snapshot: Snapshot { bytes: none } }
+  }
+
+  at_open = file_details.metadata_of(file)
+  bytes = file.read_all()
+  SheetFile { at_open, saved: Sheet.from_json(bytes), snapshot: Snapshot { bytes } }
 }
 
 pub fn SheetFile.exists(self) -> Bool { @snapshot.bytes is not none }
@@ -76,12 +83,40 @@ fn SheetFile.write(edit self, path: Path, sheet: Sheet) {
 
 fn SheetFile.record(edit self, sheet: Sheet, is_synced: Bool) {
   snapshot = Snapshot { bytes: sheet.to_json().into_bytes() }
-  self = SheetFile { saved: sheet, snapshot, is_synced }
+  self = SheetFile { ..self, saved: sheet, snapshot, is_synced }
+}
+
+// Returns whether somebody else has changed the file to anything but this sheet.
+pub fn SheetFile.outdates(self, path: Path, sheet: Sheet) -> Bool {
+  claim snapshot_of(path) called
+
+  // It passes no file that holds anything but this lead's own version or this sheet.
+  claim if succeeds and not result {
+    every snapshot_of(_) returned found {
+      if found.bytes is some(bytes) { bytes == @snapshot.bytes or opens_as(bytes, sheet) }
+    }
+  }
+
+  found = snapshot_of(path) catch e {
+    return match e.reason {
+      // A sheet that was piped in never had a regular file.
+      :is_folder | :not_file => (@at_open?.kind else :file) == :file
+      :not_folder => false
+      else => fail e
+    }
+  }
+
+  bytes = found.bytes else return false
+  bytes != @snapshot.bytes and not opens_as(bytes, sheet)
+}
+
+fn opens_as(bytes: [u8], sheet: Sheet) -> Bool {
+  (Sheet.from_json(bytes) == sheet) catch _ { false }
 }
 
 // Returns whether the file opens as this sheet now. One that's missing or can't be read doesn't.
 pub fn is_at(path: Path, sheet: Sheet) -> Bool {
-  (snapshot_of(path).bytes is some(bytes) and Sheet.from_json(bytes) == sheet) catch _ { false }
+  (snapshot_of(path).bytes is some(bytes) and opens_as(bytes, sheet)) catch _ { false }
 }
 
 // Unlike `file_changes.snapshot`, this refuses a pipe or a terminal, whose end might never come.

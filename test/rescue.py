@@ -82,6 +82,7 @@ def closed_while_busy():
         json.dump(sheet, file)
 
     [(program, keyboard)] = late_leads(1)
+    os.remove(SHEET)  # The other lead's save would block the export.
     os.write(keyboard, b"dx" + b"+-" * 1000)
     terminal.wait_for_file("portal.quote.txt")  # The export shows that the deletion is done.
     os.close(keyboard)
