@@ -1,7 +1,7 @@
 // Several leads run the real program on one simulated disk, each with a terminal of their own.
 import extra/tui
 import server/scenarios {
-  HostProcess, main_host, read_file, remove_file, start_command, wait, write_file,
+  HostProcess, main_host, read_file, read_file_bytes, remove_file, start_command, wait, write_file,
 }
 import ./driver { quick_portal }
 import ./export
@@ -200,5 +200,26 @@ test "x exports the sheet that's in the file, or else nothing" (turns: Turns) {
         expect not has_file(name) and screen.contains(outdated)
       }
     }
+  })
+}
+
+test "a sheet whose file has been deleted or cut short is rescued, even with no changes" {
+  left = each(none, some(portal_json[..100]))
+  is_tried = each(false, true)
+  with_portal(() => {
+    lead = Lead.new()
+    if left is some(bytes) { write_file("portal.json", bytes) } else { remove_file("portal.json") }
+    if is_tried { expect lead.press("+").contains("NOT SAVED") }
+    expect lead.quit_after(if is_tried { "u" } else { "" }) == 0
+    expect lead.process.terminal_output().contains("it's kept in portal.rescue.json")
+    expect price_in("portal.rescue.json") == (80, 193_296_00)
+    expect read_file_bytes("portal.json") == left
+  })
+}
+
+test "an untouched new sheet leaves nothing" {
+  with_portal(() => {
+    expect Lead.new("new.json").quit_after("") == 0
+    expect not has_file("new.json") and not has_file("new.rescue.json")
   })
 }
