@@ -89,15 +89,20 @@ fn another_lead_saves() {
   Fs.files["sheet.json"] = copy `{"terms":{"confidence":81}}`.bytes
 }
 
+type Ending = quit | ctrl_c | sigterm | hangup
+
+fn Ending.after(self, delay: Duration) {
+  match self {
+    :quit => Stdin.after(delay, "q")
+    :ctrl_c => Stdin.after(delay, "\x03")
+    :sigterm => Signals.after(delay, :term)
+    :hangup => Signals.after(delay, :hup)
+  }
+}
+
 test "an unsaved sheet is rescued however the program ends" {
   Stdin.after(3s, "-")
-  match each(0..4) {
-    0 => Stdin.after(4s, "q")
-    1 => Stdin.after(4s, "\x03")
-    2 => Signals.after(4s, :term)
-    else => Signals.after(4s, :hup)
-  }
-
+  each(Ending.all).after(4s)
   expect main_beside(another_lead_saves) == 1
   expect saved_confidence() == 81 and saved_confidence("sheet.rescue.json") == 79
 }
@@ -145,6 +150,56 @@ test "a lead with no changes to keep leaves no rescue file, whatever others have
   Stdin.after(3s, each("\t", "-u"))
   expect main_beside(another_lead_saves) == 0
   expect Fs.files.keys() == ["sheet.json"] and Log.lines.is_empty()
+}
+
+// What may become of an open sheet's file, and the reason for a rescue if that leaves no sheet.
+table Fate         | reason: Str? {
+  kept             | none
+  saved_by_another | none
+  deleted          | "its file is missing"
+  broken_link      | "its file is missing"
+  emptied          | "its file no longer opens as a sheet"
+  invalid          | "its file no longer opens as a sheet"
+  unreadable       | "its file no longer opens as a sheet"
+  folder           | "its file no longer opens as a sheet"
+  pipe             | "its file no longer opens as a sheet"
+}
+
+fn Fate.happen(self) {
+  if self is :deleted | :broken_link | :folder | :pipe { io.remove("sheet.json") }
+  match self {
+    :kept | :deleted => {}
+    :saved_by_another => another_lead_saves()
+    :broken_link => file_details.make_symlink("nowhere", "sheet.json")
+    :emptied => io.save("sheet.json", "")
+    :invalid => io.save("sheet.json", `{"features":[{"name":"A"},{"name":"a"}]}`)
+    :unreadable => Fs.denied = ["sheet.json"]
+    :folder => io.make_folders("sheet.json")
+    :pipe => file_details.make_pipe("sheet.json", 0o600)
+  }
+}
+
+test "whatever becomes of its file, a lead with no changes ends with a sheet on the disk" {
+  opened = each(with_options(1), Sheet.empty())
+  (fate, ending) = (each(Fate.all), each(Ending.all))
+  put_sheet(opened)
+  Stdin.after(3s, each("\t", "+u"))
+  ending.after(4s)
+  code = main_beside(() => fate.happen())
+  match ending {
+    :quit => { expect code == 0 }
+    :ctrl_c => { expect code == 130 }
+    :sigterm => { expect Signals.exit_signal == :term }
+    :hangup => { expect Signals.exit_signal == :hup }
+  }
+
+  if fate.reason is some(reason) {
+    expect Fs.files.get("sheet.rescue.json") == opened.to_json().into_bytes()
+    expect Log.lines
+      == ["estimate: can't save the sheet, so it's kept in sheet.rescue.json: {reason}"]
+  } else {
+    expect Fs.files.keys() == ["sheet.json"] and Log.lines.is_empty()
+  }
 }
 
 test "a full disk is reported, and the sheet is saved once there's room" {
