@@ -12,7 +12,7 @@
 6. Nobody's estimates are lost or overwritten without a word.
 7. A luck range contains the net price, and doesn't depend on row order.
 8. A rescue never replaces or alters anything that's already there.
-9. After q, Ctrl-C, SIGTERM or a closed terminal, the sheet as it stood is in its own file or a rescue file, so long as the working folder can be written. A lead with no changes gets no rescue file.
+9. After q, Ctrl-C, SIGTERM or a closed terminal, the sheet as it stood is in its own file or a rescue file, so long as the working folder can be written. But a lead with no changes gets a rescue file only if the file that they opened is missing, or no longer opens as a sheet. An untouched new sheet leaves nothing.
 10. Whichever options a client picks, the offer's net total pays for the whole project in at least the chosen share of the trials.
 11. The client's document gives no estimate, effort, day rate, risk, confidence, seed or warning, and names no work that isn't offered. Row order changes no byte of it.
 12. The client's name, the date, the rounding step, "Offer when off" and list prices change no byte of the firm's quote.
@@ -44,7 +44,7 @@
 - A save whose sync fails has failed too, and is written again. But if the file can't be read just afterward, what that save left there counts as somebody else's.
 - A lead whose sheet is the very one that another lead has saved has no unsaved changes, for as long as that lasts. So there's no NOT SAVED and no rescue, and the exit code is the usual one.
 - A sheet that's still unsaved at exit goes to a rescue file in the working folder, as NOT SAVED says it will. For plans/portal.json that's portal.rescue.json, or if anything has that name, portal.rescue-2.json, and so on. A name is cut short to fit 255 bytes. The message gives the reason and names the file. Only if the rescue fails too is the sheet printed as JSON. Either way the exit code is 1, unless a signal ended the program.
-- A lead's saved changes are rescued too, if somebody has changed or deleted the file by the time of the exit. No save failed, so the exit code is the usual one.
+- A lead's saved changes are rescued too, if somebody has changed or deleted the file by the time of the exit. No save failed, so the exit code is the usual one. So it is when a lead with no changes gets a rescue. A file that can't be read again, such as a pipe, counts as no longer opening.
 - After a signal, the program takes as long as it needs to finish the trials that are under way and keep the sheet. If its terminal has frozen, that lasts until the terminal wakes or is closed.
 - No backups are kept, so an editor's save between this program's check and its write may be lost.
 - A link in the working folder can't lead out of it. Name such a sheet by its own path.

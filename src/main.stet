@@ -76,8 +76,9 @@ fn autosave(path: Path, edit state: State) {
 
 // Fails if the sheet can't be saved. `opened` is the sheet as it was at the start of the session.
 fn save_or_rescue(path: Path, stem: Str, edit file: SheetFile, opened: Sheet, current: Sheet) {
-  // A lead's work is either found in the sheet's file, or goes to a rescue.
-  claim current == opened
+  // A sheet is either found in its file, or goes to a rescue. For a lead with no changes, it's
+  // enough that the file still has some sheet.
+  claim (current == opened and SheetFile.loss(file, path) returned none)
     or sheet_file.is_at(path, current) returned true
     or rescue(current, stem) called
   claim fails == (SheetFile.save failed _)
@@ -86,18 +87,24 @@ fn save_or_rescue(path: Path, stem: Str, edit file: SheetFile, opened: Sheet, cu
     file.holds(current) or sheet_file.is_at(path, current) returned true
   }
 
-  claim before rescue(_, _) { SheetFile.save failed _ or sheet_file.is_at returned false }
+  claim before rescue(_, _) {
+    SheetFile.save failed _ or sheet_file.is_at returned false or SheetFile.loss returned some(_)
+  }
+
   claim (Console.print called) == (rescue failed _)
 
   tasks.limit_waits(time_for_last_save, () => file.save(path, current)) catch e {
     fail Failure { message: rescue_or_print(current, stem, "{e}") }
   }
 
-  if current != opened and not sheet_file.is_at(path, current) {
-    Log.line(
-      "estimate: {rescue_or_print(current, stem, "its file has changed since the last save")}"
-    )
+  reason: LogLine = if current == opened {
+    file.loss(path)?.reason else return
+  } else {
+    if sheet_file.is_at(path, current) { return }
+    "its file has changed since the last save"
   }
+
+  Log.line("estimate: {rescue_or_print(current, stem, reason)}")
 }
 
 // Returns a message that says where the sheet is.

@@ -110,6 +110,25 @@ pub fn SheetFile.outdates(self, path: Path, sheet: Sheet) -> Bool {
   bytes != @snapshot.bytes and not opens_as(bytes, sheet)
 }
 
+pub table Loss | reason: LogLine {
+  missing      | "its file is missing"
+  damaged      | "its file no longer opens as a sheet"
+}
+
+// Says why the file that was opened has no sheet in it now, not even another lead's.
+pub fn SheetFile.loss(self, path: Path) -> Loss? {
+  claim (result is none)
+    == (@at_open is none or any snapshot_of(seen) returned found {
+      seen == path and found.bytes is some(bytes) and Sheet.from_json(bytes) succeeds
+    })
+
+  if @at_open is none { return none }
+  found = snapshot_of(path) catch _ { return :damaged }
+  bytes = found.bytes else return :missing
+  _ = Sheet.from_json(bytes) catch _ { return :damaged }
+  none
+}
+
 fn opens_as(bytes: [u8], sheet: Sheet) -> Bool {
   (Sheet.from_json(bytes) == sheet) catch _ { false }
 }
