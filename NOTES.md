@@ -45,6 +45,7 @@
 - A lead whose sheet is the very one that another lead has saved has no unsaved changes, for as long as that lasts. So there's no NOT SAVED and no rescue, and the exit code is the usual one.
 - A sheet that's still unsaved at exit goes to a rescue file in the working folder, as NOT SAVED says it will. For plans/portal.json that's portal.rescue.json, or if anything has that name, portal.rescue-2.json, and so on. A name is cut short to fit 255 bytes. The message gives the reason and names the file. Only if the rescue fails too is the sheet printed as JSON. Either way the exit code is 1, unless a signal ended the program.
 - A lead's saved changes are rescued too, if somebody has changed or deleted the file by the time of the exit. No save failed, so the exit code is the usual one. So it is when a lead with no changes gets a rescue. A file that can't be read again, such as a pipe, counts as no longer opening.
+- From the moment that it's created, a rescue file or a new quote has no permission for the group or others that the sheet's file lacked when it was opened. The umask applies too, and its group is that of any new file. A quote that replaces a file keeps that file's mode. A new sheet's copies and the client's document have the mode of any new file.
 - After a signal, the program takes as long as it needs to finish the trials that are under way and keep the sheet. If its terminal has frozen, that lasts until the terminal wakes or is closed.
 - No backups are kept, so an editor's save between this program's check and its write may be lost.
 - A link in the working folder can't lead out of it. Name such a sheet by its own path.

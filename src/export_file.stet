@@ -39,6 +39,11 @@ pub fn export_if_asked(edit app: App, paths: Paths, file: SheetFile) {
     old app.export_request == :replacing_old or (replaced.bytes else text) == text
   }
 
+  // A new quote is as private as the sheet from the start.
+  claim before Snapshot.replace_if_unchanged(_, _, _, mode) {
+    old app.offer is not none or mode == file.mode_for_copies()
+  }
+
   request = app.export_request.take() else return
 
   // A quote can take seconds to work out, so that comes before the checks.
@@ -74,7 +79,9 @@ pub fn export_if_asked(edit app: App, paths: Paths, file: SheetFile) {
     if request is :keeping_old and found.bytes is some(contents) and contents != document {
       app.dialog = :replace_export("{path.display()}")
     } else {
-      found.replace_if_unchanged(path, document)
+      // A file that's replaced keeps its own mode.
+      mode: Int? = if app.offer is none { file.mode_for_copies() } else { none }
+      found.replace_if_unchanged(path, document, mode)
       app.notice = "Exported to {path.display()}."
     }
   } catch e {

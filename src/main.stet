@@ -87,14 +87,15 @@ fn save_or_rescue(path: Path, stem: Str, edit file: SheetFile, opened: Sheet, cu
     file.holds(current) or sheet_file.is_at(path, current) returned true
   }
 
-  claim before rescue(_, _) {
+  claim before rescue(_, _, _) {
     SheetFile.save failed _ or sheet_file.is_at returned false or SheetFile.loss returned some(_)
   }
 
+  claim before rescue(_, _, mode) { mode == (old file).mode_for_copies() }
   claim (Console.print called) == (rescue failed _)
 
   tasks.limit_waits(time_for_last_save, () => file.save(path, current)) catch e {
-    fail Failure { message: rescue_or_print(current, stem, "{e}") }
+    fail Failure { message: rescue_or_print(current, stem, file, "{e}") }
   }
 
   reason: LogLine = if current == opened {
@@ -104,12 +105,12 @@ fn save_or_rescue(path: Path, stem: Str, edit file: SheetFile, opened: Sheet, cu
     "its file has changed since the last save"
   }
 
-  Log.line("estimate: {rescue_or_print(current, stem, reason)}")
+  Log.line("estimate: {rescue_or_print(current, stem, file, reason)}")
 }
 
 // Returns a message that says where the sheet is.
-fn rescue_or_print(unsaved: Sheet, stem: Str, reason: LogLine) -> LogLine {
-  name = rescue(unsaved, stem) catch e {
+fn rescue_or_print(unsaved: Sheet, stem: Str, file: SheetFile, reason: LogLine) -> LogLine {
+  name = rescue(unsaved, stem, file.mode_for_copies()) catch e {
     Console.print(unsaved.to_json())
     return "can't save the sheet, so it's printed above: {reason}. Its rescue failed too: {e}"
   }

@@ -1,31 +1,35 @@
 // Keeps a sheet that can't be saved in a new file in the working folder.
 import io
 import ./sheet { Sheet }
-
-// A name counts as taken if another lead's rescue is still writing it after this long.
-const time_for_name = 1s
+import ./sheet_file { Mode }
 
 // Disks refuse a longer name.
 const max_name_bytes = 255
 
 // Returns the file's name, which is the first of the sheet's rescue names that nothing has.
-pub fn rescue(sheet: Sheet, stem: Str) -> Text {
+pub fn rescue(sheet: Sheet, stem: Str, mode: Mode) -> Text {
   // Its only write is one that fails if anything has that name.
-  claim never uses files except [files.read, io.save_new]
+  claim never uses files except [files.read, io.Folder.open_to_edit, io.Folder.save_new]
 
-  // The file that it names is one that it wrote this sheet to.
+  // The file has its mode from the start.
+  claim before io.Folder.save_new(mode: given) { given == mode }
+
+  // The file that it names is one that it wrote this sheet to, in the working folder.
+  claim before io.Folder.open_to_edit(path) { path == working_folder() }
   claim if succeeds {
-    any io.save_new(path, bytes, _) returned _ {
-      path == in_working_folder(result) and bytes == sheet.to_json()
+    any io.Folder.save_new(_, name, bytes) returned _ {
+      name == result and bytes == sheet.to_json()
     }
   }
 
   contents = sheet.to_json()
+  folder = io.Folder.open_to_edit(working_folder())
   var number = 0
   loop {
     number += 1
     name = rescue_name(stem, number)
-    io.save_new(in_working_folder(name), contents, wait: time_for_name) catch e {
+    folder.save_new(name, contents, mode) catch e {
+      // A name is busy while another lead's rescue is writing it.
       if e.reason is :exists | :busy { continue }
       fail e
     }
@@ -39,4 +43,4 @@ fn rescue_name(stem: Str, number: Int) -> Text {
   "{stem.first_bytes(max_name_bytes - ending.size)}{ending}"
 }
 
-fn in_working_folder(name: Str) -> Path { "./{name}" }
+fn working_folder() -> Path { "." }

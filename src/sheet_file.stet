@@ -29,6 +29,18 @@ pub fn SheetFile.open(path: Path) -> SheetFile {
 
 pub fn SheetFile.exists(self) -> Bool { @snapshot.bytes is not none }
 
+// The permissions that a file is created with, before the umask takes some away.
+pub type Mode = Int where 0o600 <= it <= 0o666
+
+// The mode for a new file that gives the day rate and the estimates.
+pub fn SheetFile.mode_for_copies(self) -> Mode {
+  // The group and others get no permission that the sheet's file lacked.
+  claim if @at_open is some(opened) { (result & 0o077 & ~opened.mode) == 0 }
+
+  opened = @at_open else return 0o666
+  0o600 | (opened.mode & 0o066)
+}
+
 pub fn SheetFile.holds(self, sheet: Sheet) -> Bool { @is_synced and @saved == sheet }
 
 // Fails with `changed` if the file isn't as this program left it, unless another lead has saved
