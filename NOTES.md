@@ -37,7 +37,7 @@
 - No two tasks, risks or features share a name, whatever its case.
 - A task belongs to at most one feature. A feature can't be deleted while it has tasks. Deleting a risk unmarks its tasks.
 - "Adds" is for changing one row alone, at the chosen confidence, so those amounts don't sum. A risk that's too rare to reach that confidence may add little or nothing, however hard it hits.
-- Risks are listed by cost, and numbered by their place in the sheet.
+- Risks are listed by cost, and then by name. They're numbered by their place in the sheet.
 - Every change runs all the trials again, and the screen waits for them. At 10 000 trials that's under 0.1 s for 100 tasks, and about 1 s for 1 000.
 - A change is saved as soon as its trials have run, before the next key is handled. Keys that are still waiting at a signal are dropped. A missing file is created at the first change. A file that isn't a valid sheet is refused and left alone.
 - If a lead's change can't be saved, because the save fails or somebody else has changed the file, the screen says NOT SAVED, and the save is tried again four times a second, and for up to 5 s at exit. A lead with no unsaved changes doesn't see it.

@@ -53,6 +53,11 @@ To offer an option at a price of your own, give its feature's form a net "List p
 
 Tick options to see a pick's total and its confidence. Ticks change neither the sheet nor the document. The offer warns if any pick's price hangs on the seed. The document is in Polish, and has only the names of the offered work and its prices.
 
+## The order of names
+Wherever names are sorted, they're compared character by character in this order, whatever their case: aąbcćdeęfghijklłmnńoópqrsśtuvwxyzźż. A name comes before a longer one that begins with it.
+
+That's all that the program knows of alphabets. Every other character comes before those letters, by its Unicode number. So "Über" comes before "Analiza", "Etap 10" comes before "Etap 2", and Ü and ü aren't together. An accent that's stored as a separate character counts as one.
+
 ## A sheet that can't be saved
 If another lead has changed the file, or a save fails, the screen says NOT SAVED. When the program then ends, by q, Ctrl-C, SIGTERM or a closed terminal, it writes your sheet to a new file in the working folder, such as portal.rescue.json or portal.rescue-2.json, and names it. Open that like any other sheet. If it can't be written either, the sheet is printed as JSON.
 

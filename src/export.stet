@@ -2,6 +2,7 @@
 //
 // Rows are sorted and there's no date, so the same sheet and seed always export the same bytes.
 import unicode
+import ./alphabet { sort_key }
 import ./numbers { count, days, money, money_range, total_days }
 import ./quote { Quote }
 import ./sheet { Confidence, Sheet, Task, Terms }
@@ -66,7 +67,7 @@ fn range_section(quote: Quote) -> Text {
 
 fn feature_section(quote: Quote) -> Text {
   var rows = List<List<Text>>()
-  for cost in quote.features.sorted_by(cost => cost.feature.name[..]) {
+  for cost in quote.features.sorted_by(cost => sort_key(cost.feature.name)) {
     rows.push([cost.feature.name, if cost.feature.is_on { "yes" } else { "no" }, money(cost.adds)])
   }
 
@@ -108,14 +109,15 @@ const task_columns: [Column; 6] = [
 
 fn task_section(title: Str, tasks: [Task]) -> Text {
   var rows = List<List<Text>>()
-  for task in tasks.sorted_by(task => task.name[..]) {
+  for task in tasks.sorted_by(task => sort_key(task.name)) {
+    marks = task.risks.sorted_by(name => sort_key(name))
     rows.push([
       task.name,
       days(task.days.low),
       days(task.days.likely),
       days(task.days.high),
       task.feature else "-",
-      if task.risks.is_empty() { "-" } else { task.risks.sorted().join(", ") },
+      if marks.is_empty() { "-" } else { marks.join(", ") },
     ])
   }
 

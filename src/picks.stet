@@ -1,6 +1,7 @@
 // The options that a client can choose among, and the whole project's effort with any pick of them.
 part proofs/picks
 
+import ./alphabet { sort_key }
 import ./quote { NetPrice, Quote, project_totals }
 import ./sheet { Days, Feature, Name, Sheet, Task, is_wanted }
 import ./trials { Trials, plus }
@@ -91,7 +92,7 @@ fn options_of(sheet: Sheet) -> List<Feature> {
   }
 
   prove offered == sheet.features.filter(feature => is_option(sheet, feature))
-  offered.sorted_by(feature => feature.name[..])
+  offered.sorted_by(feature => sort_key(feature.name))
 }
 
 pub fn Picks.count(self) -> Size {

@@ -7,7 +7,7 @@ test "an option is a feature that's off, is offered and has tasks" {
   sheet = changed(sheet, :put_feature(1, Feature { name: "On" }))
   sheet = changed(sheet, :put_feature(2, Feature { ..sheet.features[2], offer_when_off: false }))
   sheet = changed(sheet, :remove(:task, 3))
-  expect Picks.of(sheet).options.map(option => option.name) == ["Zoo", "feature 4"]
+  expect Picks.of(sheet).options.map(option => option.name) == ["feature 4", "Zoo"]
 }
 
 test "there can be ten options, and no more" {

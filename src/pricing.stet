@@ -1,6 +1,7 @@
 // Prices the client's offer, so that the sum for any pick of options pays for all of its work.
 part proofs/pricing
 
+import ./alphabet { sort_key }
 import ./numbers { money }
 import ./offer { Charge, Item, Offer, Option }
 import ./picks { OptionPosition, Pick, Picks, has_option, max_options, no_options, toggled }
@@ -237,7 +238,7 @@ spec fn is_charge_for(charge: Charge, amount: Int, terms: Terms) -> Bool {
 }
 
 fn item(tasks: [Task], charge: Charge) -> Item {
-  Item { tasks: tasks.map(task => task.name).sorted(), charge }
+  Item { tasks: tasks.map(task => task.name).sorted_by(name => sort_key(name)), charge }
 }
 
 fn rounded_charge(terms: Terms, net: Grosze) -> Charge {

@@ -1,6 +1,7 @@
 // The price of a sheet, and what each risk and each feature adds to it.
 part proofs/quote
 
+import ./alphabet { sort_key }
 import ./changes { changed }
 import ./sheet { DayRate, Days, Feature, Percent, Risk, Sheet, Task, Terms, is_wanted }
 import ./spread { Spread, is_percentile }
@@ -158,7 +159,9 @@ fn ranked(take costs: List<RiskCost>) -> List<RiskCost> {
   claim every cost in result { (old costs).has(cost) }
   claim every at in 1..result.size { result[at - 1].adds >= result[at].adds }
 
-  costs.sort_by(cost => (-cost.adds, cost.risk.name[..]))
+  // A sort is stable, so risks that add the same stay in order of name.
+  costs.sort_by(cost => sort_key(cost.risk.name))
+  costs.sort_by(cost => -cost.adds)
   costs
 }
 
