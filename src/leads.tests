@@ -1,7 +1,7 @@
 // Several leads run the real program on one simulated disk, each with a terminal of their own.
 import extra/tui
 import server/scenarios {
-  HostProcess, main_host, read_file, read_file_bytes, remove_file, start_command, wait, write_file,
+  HostProcess, read_file, read_file_bytes, remove_file, start_command, wait, write_file,
 }
 import ./driver { quick_portal }
 import ./export
@@ -26,10 +26,10 @@ fn Lead.new(arguments: Str = "portal.json") -> Lead {
   lead
 }
 
-// Returns the text on the screen a second later.
-fn Lead.press(self, keys: Str) -> ignorable Text {
+// Returns the text on the screen after the pause.
+fn Lead.press(self, keys: Str, pause: Duration = 1s) -> ignorable Text {
   @process.type_text(keys)
-  wait(1s)
+  wait(pause)
   var pane = tui.Pane.new(80, 24, 0)
   _ = pane.push(@process.terminal_output().bytes)
   pane.frame(0).text()
@@ -87,6 +87,14 @@ test "changes beyond another lead's are NOT SAVED, and are rescued" {
     expect late.press("+").contains("NOT SAVED") and late.quit_after("") == 1
     expect price_in("portal.json") == (80, 203_968_00)
     expect price_in("portal.rescue.json") == (81, 205_280_00)
+  })
+}
+
+test "NOT SAVED goes as soon as the change is undone" {
+  with_portal(() => {
+    late = late_lead("2")
+    expect late.press("+", pause: 100ms).contains("NOT SAVED")
+    expect not late.press("u", pause: 100ms).contains("NOT SAVED")
   })
 }
 

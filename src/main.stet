@@ -65,7 +65,10 @@ fn autosave(path: Path, edit state: State) {
     or sheet_file.is_at(path, state.app.book.sheet) returned true
     or state.app.save_problem is not none
 
-  if state.app.save_problem is none and state.file.holds(state.app.book.sheet) { return }
+  if state.file.holds(state.app.book.sheet) {
+    state.app.save_problem = none
+    return
+  }
 
   // The timer also runs while it's another lead's save that has this sheet, since they may move on.
   is_retry_due = ui.every("retry", retry_interval)
