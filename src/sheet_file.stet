@@ -110,12 +110,10 @@ pub fn SheetFile.outdates(self, path: Path, sheet: Sheet) -> Bool {
   }
 
   found = snapshot_of(path) catch e {
-    return match e.reason {
-      // A sheet that was piped in never had a regular file.
-      :is_folder | :not_file => (@at_open?.kind else :file) == :file
-      :not_folder => false
-      else => fail e
-    }
+    if e.reason is not :is_folder | :not_file { fail e }
+
+    // A sheet that was piped in never had a regular file.
+    return (@at_open?.kind else :file) == :file
   }
 
   bytes = found.bytes else return false
