@@ -1,7 +1,8 @@
 # Notes
 
-## Open question
-- May a list price sell a pick below the chosen confidence, as a deliberate discount? The ticket on list prices doesn't lift rule 10, and lets no other price make up the difference. So for now such an offer is refused, as the portal's is with Mobile app at 30 000 zł.
+## Open questions
+- Does a save count as another lead's if it leaves the very bytes that this lead opened or last saved, as a change that's undone can? For now it doesn't, and may be replaced, since a file is known by its contents. So saves also resume once a deleted file is put back.
+- Should case matter outside the Polish alphabet? The ticket sorts other characters by their Unicode numbers, so for now É comes before Ü, and é after both.
 
 ## What must always hold
 1. The same sheet and seed always give the same quote, whatever order the rows are in.
@@ -13,7 +14,7 @@
 7. A luck range contains the net price, and doesn't depend on row order.
 8. A rescue never replaces or alters anything that's already there.
 9. After q, Ctrl-C, SIGTERM or a closed terminal, the sheet as it stood is in its own file or a rescue file, so long as the working folder can be written. But a lead with no changes gets a rescue file only if the file that they opened is missing, or no longer opens as a sheet. An untouched new sheet leaves nothing.
-10. Whichever options a client picks, the offer's net total pays for the whole project in at least the chosen share of the trials.
+10. Whichever options a client picks, the offer's net total pays for the whole project in at least the chosen share of the trials. No list price may sell a pick below that. A lead who wants more risk lowers the confidence.
 11. The client's document gives no estimate, effort, day rate, risk, confidence, seed or warning, and names no work that isn't offered. Row order changes no byte of it.
 12. The client's name, the date, the rounding step, "Offer when off" and list prices change no byte of the firm's quote.
 13. An option with a list price is never offered at any other price.
@@ -44,7 +45,8 @@
 - A save whose sync fails has failed too, and is written again. But if the file can't be read just afterward, what that save left there counts as somebody else's.
 - A lead whose sheet is the very one that another lead has saved has no unsaved changes, for as long as that lasts. So there's no NOT SAVED and no rescue, and the exit code is the usual one.
 - A sheet that's still unsaved at exit goes to a rescue file in the working folder, as NOT SAVED says it will. For plans/portal.json that's portal.rescue.json, or if anything has that name, portal.rescue-2.json, and so on. A name is cut short to fit 255 bytes. The message gives the reason and names the file. Only if the rescue fails too is the sheet printed as JSON. Either way the exit code is 1, unless a signal ended the program.
-- A lead's saved changes are rescued too, if somebody has changed or deleted the file by the time of the exit. No save failed, so the exit code is the usual one. So it is when a lead with no changes gets a rescue. A file that can't be read again, such as a pipe, counts as no longer opening.
+- A lead's saved changes are rescued too, if somebody has changed or deleted the file by the time of the exit. No save failed, so the exit code is the usual one.
+- A rescue for a lead with no changes also leaves the usual exit code. A file that can't be read again, such as a pipe, counts as no longer opening.
 - From the moment that it's created, a rescue file or a new quote has no permission for the group or others that the sheet's file lacked when it was opened. The umask applies too, and its group is that of any new file. A quote that replaces a file keeps that file's mode. A new sheet's copies and the client's document have the mode of any new file.
 - After a signal, the program takes as long as it needs to finish the trials that are under way and keep the sheet. If its terminal has frozen, that lasts until the terminal wakes or is closed.
 - No backups are kept, so an editor's save between this program's check and its write may be lost.

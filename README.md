@@ -59,12 +59,19 @@ Wherever names are sorted, they're compared character by character in this order
 That's all that the program knows of alphabets. Every other character comes before those letters, by its Unicode number. So "Über" comes before "Analiza", "Etap 10" comes before "Etap 2", and Ü and ü aren't together. An accent that's stored as a separate character counts as one.
 
 ## A sheet that can't be saved
-If another lead has changed the file, or a save fails, the screen says NOT SAVED. When the program then ends, by q, Ctrl-C, SIGTERM or a closed terminal, it writes your sheet to a new file in the working folder, such as portal.rescue.json or portal.rescue-2.json, and names it. Open that like any other sheet. If it can't be written either, the sheet is printed as JSON.
+If you make a change that can't be saved, because another lead has changed the file or the save fails, the screen says NOT SAVED. When the program then ends, by q, Ctrl-C, SIGTERM or a closed terminal, it writes your sheet to a new file in the working folder, such as portal.rescue.json or portal.rescue-2.json, and names it. Open that like any other sheet. If it can't be written either, the sheet is printed as JSON. You need no rescue if you end with the very sheet that the other lead saved.
+
+With no unsaved changes, you don't see NOT SAVED, whatever becomes of the file. But with or without them:
+- If somebody else has changed the file, x exports nothing, unless the file now opens as the sheet on your screen. Quit and open it again.
+- If the file that you opened is missing at the end, or no longer opens as a sheet, your sheet is rescued.
+
+## A private sheet
+A rescue file and the quote give the day rate and every estimate. So they're created with no permission for the group or others that the sheet's file lacked when you opened it. That goes by the file's mode alone, and its group and any access list aren't copied. A quote that replaces a file keeps that file's mode, and the client's document is created like any other file.
 
 ## What's proved, and where each proof stops
 These hold for every sheet. They don't show that the program always finishes, or that it never crashes or runs out of memory. The next section has the limits of the checks on files.
 
-"The sheet" is the one that you have open, with your own changes. Nothing proves that its file still matches, so a quote or an offer can leave out what another lead has saved since you opened it. A "pick" is any set of the offer's options, or none. A price "covers" some work if it pays for all of it in at least the chosen share of the trials.
+"The sheet" is the one that you have open, with your own changes. The screen doesn't show what another lead has saved since you opened it. A "pick" is any set of the offer's options, or none. A price "covers" some work if it pays for all of it in at least the chosen share of the trials.
 
 | Subject | Proved | Only tested |
 |-|-|-|
@@ -80,17 +87,21 @@ These hold for every sheet. They don't show that the program always finishes, or
 | The offer's warning | The offer has a warning just when the sheet's quote would have one with some pick switched on, and it's that warning. | Its wording, and that it's shown. |
 | A pick | Its net total is the base's price plus its options', and covers its work. With a list price below the calculated one, that holds only because every pick is checked each time the offer is priced. Its confidence is the share of trials that the total pays for, rounded down and 99% at most, and is never below the sheet's. | The gross total, the keys and the layout. That o prices the current sheet, and that no key changes the sheet while the offer is open. |
 | The client's document | Nothing, but it's written from a record that has no field for an estimate, the day rate, a risk, the confidence, the seed or a warning, nor for an option's second price or where its price came from. | Its wording, that it lists just the offered tasks and the right prices, and that row order changes no byte of it. |
+| The order of names | Nothing. | That every list that's sorted by name has the order above. |
 | A change | It alters only its own rows or the terms, except that tasks follow a renamed risk or feature, and lose the mark of a deleted risk. It's refused just when the sheet wouldn't be valid, and then nothing changes. | That each key and form asks for the right change, to the chosen row. src/app.tests compares the keys with a plain model. |
 | Undo | Each undo gives back the sheet as it was before the latest change, as far as the start of the session. After any change or undo, the quote that's kept for the screen is that of the current sheet. | That u undoes once, and that the screen draws that quote. |
-| Saving | Only a save, a rescue or an export changes a file. A changed sheet counts as saved only once a write of it has succeeded, and autosave leaves it either saved or with a warning. A save writes only if the file holds what the program expects to find there. | That what it expects is the version that you opened or last saved, so that another lead's save is never replaced. That autosave runs after every key and that its warning is shown. Saving at exit, a hangup, a full disk, a failed sync and a power cut. |
-| A rescue | It only writes under a name that nothing has yet. If it succeeds, it wrote the sheet to the file that it names. It's tried whenever the save at exit fails, and otherwise only if a last check doesn't find the sheet in its file. The JSON is printed just when the rescue fails. | That last check, and that each ending reaches the save at exit, even while the program is busy. What's printed, the files' names, the message, the exit code, and several leads ending at once. |
-| Exporting | An export can only write the open offer to the offer's file, or else the current sheet's quote to the quote's file. It first checks that this isn't the sheet's own file. It replaces other text only when it's told to. | That x does write the file, or says why not. What the quote says: its terms, its price and its tables. That an offer never goes to the quote's file, that the sheet's file is known by its other names, that only y tells it to replace, and several leads exporting at once. |
+| Saving | Only a save, a rescue or an export changes a file. A changed sheet counts as saved only once a write of it has succeeded, or while a check finds it in the file, and autosave leaves it either saved or with a warning. A save writes only if the file holds what the program expects to find there. What it expects is changed only by a write that succeeds or meets a disk error, and never by a save that's refused. | That what it expects is the version that you opened or last saved, so that another lead's save isn't replaced, even if your sheet has matched it. The check that finds the sheet in the file. That autosave runs after every key and that its warning is shown. Saving at exit, a hangup, a full disk, a failed sync and a power cut. |
+| A rescue | It only writes under a name that nothing has yet. If it succeeds, it wrote the sheet to the file that it names. It's tried whenever the save at exit fails. Otherwise a lead with changes gets one only if a last check doesn't find their sheet in its file, and a lead with none gets one if the file that they opened has no sheet in it now. The JSON is printed just when the rescue fails. | The check for a lead with changes, that a lead with none gets no other rescue, and that each ending reaches the save at exit, even while the program is busy. What's printed, the files' names, the message, the exit code, and several leads ending at once. |
+| Exporting | An export can only write the open offer to the offer's file, or else the current sheet's quote to the quote's file. It first checks that this isn't the sheet's own file. It writes nothing if it has just read the sheet's file, and found neither what a save would expect there nor the current sheet. It replaces other text only when it's told to. | That x does write the file, or says why not. Telling whether a file opens as the current sheet, and what happens if it can't be read. What the quote says: its terms, its price and its tables. That an offer never goes to the quote's file, that the sheet's file is known by its other names, that only y tells it to replace, and several leads exporting at once. |
+| Private copies | The call that creates a rescue file or a quote asks for no permission for the group or others that's missing from the mode that was noted for the sheet. | That this is the file's mode when it was opened, that the copies do get what's asked for, and the modes of other files. |
 
 ## What's checked as it runs
 - The ranges of numbers, that low ≤ likely ≤ high, and the rules of a valid sheet, at every load and change.
 - That every pick's net total reaches its quoted price, each time an offer is priced.
 - That a change is about a row that exists.
 - That nobody else has changed the sheet's file, just before each save. Another program, such as an editor, could still write between that check and the save, and what it wrote would be lost, since no backups are kept. The same goes for an export.
+- Whether a save that meets a disk error has reached the file, by reading that just before and just after. If another lead saved the very same sheet in between, it would pass for this lead's.
+- That nobody has saved a different sheet, just before each export. A save just after that check isn't noticed.
 - That nothing has a rescue file's name. The disk checks that as it gives the name. One with neither hard links nor a rename that refuses to replace, such as some shared folders, is checked just before, so there another program's file could arrive in between.
 - That an offer isn't going to the quote's file. On a disk that ignores case, two names that differ only in case count as two until the file exists. The second export then refuses or asks, as usual.
 
