@@ -1,6 +1,7 @@
 // Compares what the keys do with a plain model, in which a row has a number that never changes. So
 // the model has no marks or features to keep in step when a row is renamed or deleted.
-import ./driver { Driver, down }
+import ./driver { Driver }
+import ./keyboard { clear, down, home }
 import ./samples { SheetPlan }
 import ./sheet { Estimate, Name, Risk, Task }
 
@@ -58,7 +59,7 @@ fn keys_for(step: Step, name: Str) -> Text {
       :risk => "a{name}\t40\t50\r"
       :feature => "a{name}\r"
     }
-    :rename => "\r\x15{name}\r"
+    :rename => "\r{clear}{name}\r"
     :delete => "d"
     :mark(digit) => "{digit}"
     :move_up => "["
@@ -109,8 +110,6 @@ fn Driver.go_to(edit self, kind: RowKind, at: Size) {
   while @session.focused_name() != kind.name { @press("\t") }
   @press(home + down.repeat(rank))
 }
-
-const home = "\x1b[H"
 
 test "each key changes just the chosen row, and each undo takes back one change" (
   plan: SheetPlan,

@@ -1,12 +1,11 @@
-import ./driver { Driver, down, quick_portal }
+import ./driver { Driver }
+import ./keyboard {
+  clear, down, enter_term, enter_terms, escape, left, right, to_features, to_high_estimate,
+  to_list_price, to_mobile_app, to_risks, to_task_feature,
+}
 import ./quote { Quote }
-import ./samples { task, with_list_price }
+import ./samples { quick_portal, task, with_list_price }
 import ./sheet { Feature, ListPrice, Risk, Task, Terms }
-
-const clear = "\x15"
-const escape = "\x1b"
-const left = "\x1b[D"
-const right = "\x1b[C"
 
 test "a sheet is entered from nothing" {
   var driver = Driver.new(Sheet.empty())
@@ -19,7 +18,7 @@ test "a sheet is entered from nothing" {
   expect sheet.risks == [Risk { name: "Late", chance: 30, impact: 50 }]
   expect sheet.tasks == [Task { ..task("Łącze q", 2.5, 2.5, 2.5, ["Late"]), feature: "App" }]
   expect screen.contains("3,75 days") and screen.contains("5 625,00 zł")
-  expect driver.press("t\t{clear}2 000\r").contains("7 500,00 zł")
+  expect driver.press(enter_term(:day_rate, "2 000")).contains("7 500,00 zł")
 }
 
 test "a refused form stays open, on the field to correct" {
@@ -42,16 +41,16 @@ test "a long list of risks doesn't hide why a form was refused" {
 
 test "Enter edits the selected row, and Esc leaves it as it was" {
   var driver = Driver.new(quick_portal())
-  driver.press("{down}\r\t\t\t0{escape}")
+  driver.press("{down}{to_high_estimate}0{escape}")
   expect driver.app.dialog is none and driver.app.book.sheet == quick_portal()
-  driver.press("\r\t\t\t0\r")
+  driver.press("{to_high_estimate}0\r")
   expect driver.app.book.sheet.tasks[1] == task("Accounts and sign-in", 4, 6, 100)
 }
 
 test "a task's form sets its feature and its marks, and nothing else" {
   (arrows, feature) = each((right, "KSeF invoices"), (left, "Mobile app"))
   var driver = Driver.new(quick_portal()), tasks = copy quick_portal().tasks
-  driver.press("\r\t\t\t\t{arrows}\t \t\t \r")
+  driver.press("{to_task_feature}{arrows}\t \t\t \r")
   tasks[0].feature = feature
   tasks[0].risks = ["Dirty data"]
   expect driver.app.book.sheet.tasks == tasks
@@ -60,7 +59,7 @@ test "a task's form sets its feature and its marks, and nothing else" {
 // A form knows its row by position, so if rows moved meanwhile, it would overwrite another.
 test "no key changes the sheet behind an open form" {
   var driver = Driver.new(quick_portal())
-  driver.press("d\r\t\t\t\t")
+  driver.press("d{to_task_feature}")
   before = driver.app.book.sheet
   driver.press(each("u", "d", "]", "1", "+"))
   expect driver.app.book.sheet == before and driver.app.dialog is some(:form(_))
@@ -69,35 +68,37 @@ test "no key changes the sheet behind an open form" {
 test "the selection follows a risk that drops in the ranking" {
   var driver = Driver.new(quick_portal())
   selected = driver.app.risk
-  driver.press("\t\r\t{clear}0\r")
+  driver.press("{to_risks}\r\t{clear}0\r")
   expect driver.app.risk == selected and driver.app.selected_risk_rank() > 0
   expect driver.app.book.sheet.risks[selected].chance == 0
 }
 
-const to_client = "t\t\t\t\t\t\t"
-
 test "the terms refuse a bad date or step, and nothing changes" {
-  (typed, complaint) = each(
-    ("\t2027-02-29", "Valid until: enter a real date"),
-    ("\t28.02.2027", "Valid until: enter a real date"),
-    ("\t\t\x150", "Rounding step: enter whole złoty"),
-    ("\t\t\x152,5", "Rounding step: enter whole złoty"),
-    ("\t\t\x15100 001", "Rounding step: enter whole złoty"),
+  (field, typed, complaint) = each(
+    (forms.Field.valid_until, "2027-02-29", "Valid until: enter a real date"),
+    (:valid_until, "28.02.2027", "Valid until: enter a real date"),
+    (:rounding_step, "0", "Rounding step: enter whole złoty"),
+    (:rounding_step, "2,5", "Rounding step: enter whole złoty"),
+    (:rounding_step, "100 001", "Rounding step: enter whole złoty"),
   )
   var driver = Driver.new(quick_portal())
-  expect driver.press("{to_client}Żuraw{typed}\r").contains(complaint)
+  expect driver.press(enter_terms([(:client, "Żuraw"), (field, typed)])).contains(complaint)
   expect driver.app.book.sheet == quick_portal()
 }
 
 test "the client and the date are set, cleared and undone" {
   date = each("2028-02-29", "1999-12-31")
   var driver = Driver.new(quick_portal())
-  driver.press("{to_client} Żuraw S.A. \t{date}\t{clear}100 000\r")
+  driver.press(enter_terms([
+    (:client, " Żuraw S.A. "),
+    (:valid_until, date),
+    (:rounding_step, "100 000"),
+  ]))
   terms = driver.app.book.sheet.terms
   expect terms.client == "Żuraw S.A." and terms.valid_until?.text() == date
   expect terms.rounding_step == 100_000
 
-  driver.press("{to_client}{clear}\t{clear} \r")
+  driver.press(enter_terms([(:client, ""), (:valid_until, " ")]))
   expect driver.app.book.sheet.terms == Terms { ..terms, client: none, valid_until: none }
   driver.press("u")
   expect driver.app.book.sheet.terms == terms
@@ -108,12 +109,9 @@ test "the client and the date are set, cleared and undone" {
 test "a new feature is offered when off, unless its form says no" {
   (typed, offer_when_off) = each(("", true), ("\t ", false))
   var driver = Driver.new(Sheet.empty())
-  driver.press("\t\taApp{typed}\r")
+  driver.press("{to_features}aApp{typed}\r")
   expect driver.app.book.sheet.features == [Feature { name: "App", offer_when_off }]
 }
-
-const to_mobile_app = "\t\t{down}{down}"
-const to_list_price = "\r\t\t{clear}"
 
 test "a new feature takes a list price that's typed as the day rate is, or none" {
   cases: List<(Text, ListPrice?)> = [
@@ -125,7 +123,7 @@ test "a new feature takes a list price that's typed as the day rate is, or none"
   ]
   (typed, list_price) = each(cases)
   var driver = Driver.new(Sheet.empty())
-  expect driver.press("\t\taApp\t\t{typed}").contains("List price, zł")
+  expect driver.press("{to_features}aApp\t\t{typed}").contains("List price, zł")
   driver.press("\r")
   expect driver.app.book.sheet.features == [Feature { name: "App", list_price }]
 }

@@ -2,12 +2,8 @@
 import extra/term_ui as ui
 import extra/tui { Frame, Run }
 import ./app { App }
-import ./changes { changed }
-import ./samples { portal }
-import ./sheet { Sheet, Terms }
+import ./sheet { Sheet }
 import ./view
-
-pub const down = "\x1b[B"
 
 pub data Driver { app: App, session: ui.Session }
 
@@ -45,9 +41,4 @@ pub fn color_letters(row: [Run]) -> Text {
   }
 
   letters
-}
-
-// The example with few trials, for tests that make many changes.
-pub fn quick_portal() -> Sheet {
-  changed(portal(), :set_terms(Terms { ..portal().terms, trials: 20 }))
 }

@@ -1,6 +1,8 @@
 import system { FakeDisk }
 import tasks
-import ./driver { Driver, quick_portal }
+import ./driver { Driver }
+import ./keyboard { escape }
+import ./samples { quick_portal }
 import ./sheet { Sheet, Terms }
 
 with Fs, Disk, FileInfo, FileControl = FakeDisk.new()
@@ -64,7 +66,7 @@ test "only y replaces a file that holds something else" {
   var driver = Driver.new(quick_portal())
   Fs.files["quote.txt"] = copy "sent on Monday".bytes
   expect press(edit driver, "x").contains("Replace")
-  _ = press(edit driver, each("\r", " ", "x", "n", "\x1b", "ny"))
+  _ = press(edit driver, each("\r", " ", "x", "n", escape, "ny"))
   expect Fs.files["quote.txt"] == "sent on Monday"
 }
 
@@ -85,7 +87,7 @@ test "x on the offer asks before it replaces other text, and the ticks stay" {
   var driver = Driver.new(quick_portal())
   Fs.files["offer.txt"] = copy "sent on Monday".bytes
   expect press(edit driver, "o x").contains("offer.txt already exists, and differs from this offer")
-  kept = press(edit driver, each("n", "\x1b", " \rxn"))
+  kept = press(edit driver, each("n", escape, " \rxn"))
   expect kept.contains("[x] Mobile app") and Fs.files["offer.txt"] == "sent on Monday"
 
   expect press(edit driver, "x").contains("Replace")

@@ -3,16 +3,15 @@ import extra/tui
 import server/scenarios {
   HostProcess, read_file, read_file_bytes, remove_file, start_command, wait, write_file,
 }
-import ./driver { quick_portal }
 import ./export
+import ./keyboard { escape, to_mobile_app }
 import ./main
 import ./pricing { Pricing }
 import ./quote { Quote }
+import ./samples { portal_json, quick_portal }
 import ./sheet { Sheet }
 
 with scenarios
-
-const portal_json: [u8] = embed "../examples/portal.json"
 
 fn with_portal(scene: fn()) {
   scenarios.run(main.main, autostart: false, files: [("portal.json", portal_json)], scene)
@@ -65,7 +64,7 @@ test "a lead who tries another's change and takes it back leaves their save alon
   (theirs, keys, confidence, zloty) = each(
     ("2", "2,u", 80, 203_968),
     ("2", "2u", 80, 203_968),
-    ("\t\t\x1b[B\x1b[B ", "\t\t\x1b[B\x1b[B , ", 80, 232_928),
+    ("{to_mobile_app} ", "{to_mobile_app} , ", 80, 232_928),
     ("+++", "+,+,+,+,+,-,-,-,-,-", 83, 197_440),
   )
   with_portal(() => {
@@ -198,7 +197,7 @@ test "x exports the sheet that's in the file, or else nothing" (turns: Turns) {
       exporter = leads[Int(turn.exporter)]
       is_current = exporter.press("").contains("Net price at {saved.terms.confidence}%")
       screen = exporter.press("{turn.document.key_to_open}x")
-      exporter.press("\x1b")
+      exporter.press(escape)
 
       name: Text = "portal.{turn.document.name}.txt"
       if is_current {

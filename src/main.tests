@@ -5,7 +5,10 @@ import system { FakeDisk, FakeEnv, FakeLog, FakeStdin, FakeStdout }
 import tasks
 import unix { FakeTerminal }
 import ./changes { changed }
-import ./samples { bank_and_courier, portal, with_list_price, with_options }
+import ./keyboard {
+  clear, ctrl_c, down, enter_term, enter_terms, escape, to_list_price, to_mobile_app,
+}
+import ./samples { bank_and_courier, portal, portal_offer, with_list_price, with_options }
 
 fn disk_with_sheet() -> FakeDisk {
   var disk = FakeDisk.new()
@@ -31,7 +34,7 @@ test "q quits, and the terminal is put back" {
 
 test "Ctrl-C isn't a success" {
   run_as_written()
-  Stdin.after(1s, "\x03")
+  Stdin.after(1s, ctrl_c)
   expect main() == 130
 }
 
@@ -51,7 +54,7 @@ fn saved_confidence(name: Str = "sheet.json") -> Int { open("./{name}").saved.te
 
 test "a change is saved even if the program ends at once" {
   run_as_written()
-  Stdin.after(1s, each("+q", "+\x03", "+"))
+  Stdin.after(1s, each("+q", "+{ctrl_c}", "+"))
   Signals.after(1010ms, :term)
   _ = main()
   expect saved_confidence() == 81
@@ -94,7 +97,7 @@ type Ending = quit | ctrl_c | sigterm | hangup
 fn Ending.after(self, delay: Duration) {
   match self {
     :quit => Stdin.after(delay, "q")
-    :ctrl_c => Stdin.after(delay, "\x03")
+    :ctrl_c => Stdin.after(delay, ctrl_c)
     :sigterm => Signals.after(delay, :term)
     :hangup => Signals.after(delay, :hup)
   }
@@ -314,13 +317,11 @@ test "eleven options stop --print-offer but not --print, until one has no tasks"
   expect Stdout.out.utf8_lossy().count("OPCJA") == 10 and not Stdout.out.contains("feature 7")
 }
 
-const portal_offer: [u8] = embed "../examples/portal.offer.txt"
-
 test "o and x write the example's offer, --print-offer prints it, and the quote stays as it was" {
   put_sheet(portal())
   (arguments, exported) =
     each(("sheet.json", "sheet.offer.txt"), ("sheet.json --offer a.txt", "a.txt"))
-  Stdin.after(1s, "t\t\t\t\t\t\tŻuraw S.A.\t2027-02-28\roxq")
+  Stdin.after(1s, enter_terms([(:client, "Żuraw S.A."), (:valid_until, "2027-02-28")]) + "oxq")
   expect main_with(arguments) == 0 and Fs.files[exported] == portal_offer and Fs.files.size == 2
 
   Stdout.out.clear()
@@ -329,9 +330,6 @@ test "o and x write the example's offer, --print-offer prints it, and the quote 
   expect main_with("sheet.json --print") == 0 and Stdout.out == export.document(portal())
   expect Log.lines.is_empty()
 }
-
-const to_mobile_app = "\t\t\x1b[B\x1b[B"
-const to_list_price = "\r\t\t\x15"
 
 test "a list price changes just its option's prices in the offer, and nothing in the quote" {
   expected = Pricing.of(portal()).offer
@@ -352,8 +350,8 @@ test "a list price changes just its option's prices in the offer, and nothing in
 
 test "a list price that's cleared and undone is there when the program is opened again" {
   put_sheet(with_list_price(portal(), "Mobile app", 44_990))
-  new_terms = "t\t\x151 700{"\t".repeat(7)}\x151 000\r"
-  Stdin.after(1s, "{new_terms}{to_mobile_app}\r\x15Aplikacja\r{to_list_price}\ruq")
+  new_terms = enter_terms([(:day_rate, "1 700"), (:rounding_step, "1 000")])
+  Stdin.after(1s, "{new_terms}{to_mobile_app}\r{clear}Aplikacja\r{to_list_price}\ruq")
   expect main_with("sheet.json") == 0
 
   Stdout.out.clear()
@@ -379,7 +377,7 @@ test "a list price that's too low is saved, and stops the offer but not the quot
 test "ticks leave the sheet's file as it was" {
   contents = bank_and_courier().to_json().replace("\n", "")
   Fs.files["sheet.json"] = copy contents.bytes
-  Stdin.after(1s, "o \x1b[B ")
+  Stdin.after(1s, "o {down} ")
   Stdin.after(2s, "q")
   expect main_with("sheet.json") == 0 and Stdout.out.contains("270 000,00")
   expect Fs.files["sheet.json"] == contents and Fs.files.size == 1
@@ -399,8 +397,8 @@ test "a save that failed is tried again while the offer is open" {
 
 test "an offer doesn't take the sheet's file by any name, before or after its first save" {
   alias = make_alias(each(Alias.all))
-  Stdin.after(1s, each("ox\x1b", "+ox\x1b", "+oxy\x1b"))
-  Stdin.after(2s, "t\t\t\t\x1590\rq")
+  Stdin.after(1s, each("ox{escape}", "+ox{escape}", "+oxy{escape}"))
+  Stdin.after(2s, enter_term(:confidence, "90") + "q")
   expect main_with("new.json --offer {alias}") == 0 and saved_confidence("new.json") == 90
 }
 
@@ -416,7 +414,7 @@ test "an offer doesn't go to the quote's file by any name, before or after the q
     ("--quote sheet.offer.txt", "sheet.offer.txt"),
   )
   Stdin.after(1s, each("ox", "xox"))
-  Stdin.after(2s, "y\x1b")
+  Stdin.after(2s, "y{escape}")
   Stdin.after(3s, "xnq")
   expect main_with("sheet.json {arguments}") == 0 and Stdout.out.contains("quote's")
   expect Fs.files[quote] == export.document(open("sheet.json").saved)

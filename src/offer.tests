@@ -1,11 +1,9 @@
 import ./changes { changed }
 import ./pricing { ListPricesTooLow, Pricing }
 import ./samples {
-  SheetPlan, bank_and_courier, portal, shuffled, with_list_price, without_list_prices,
+  SheetPlan, bank_and_courier, portal, portal_offer, shuffled, with_list_price, without_list_prices,
 }
 import ./sheet { Feature, Sheet, Terms }
-
-const portal_offer: [u8] = embed "../examples/portal.offer.txt"
 
 fn document_of(sheet: Sheet) -> Text { Pricing.of(sheet).offer.document() }
 

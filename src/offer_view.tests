@@ -1,13 +1,39 @@
-import ./driver { Driver, down, has_row, quick_portal }
-import ./samples { bank_and_courier, bare_portal, portal, with_list_price, with_options }
-import ./sheet { Feature, ListPrice, Risk, Sheet, Task, Terms }
-
-const escape = "\x1b"
-const up = "\x1b[A"
+import ./driver { Driver, has_row }
+import ./keyboard {
+  clear, down, enter_term, enter_terms, escape, to_features, to_list_price, to_mobile_app, up,
+}
+import ./samples {
+  bank_and_courier, bare_portal, portal, quick_portal, with_list_price, with_options,
+}
+import ./sheet { Feature, Impact, ListPrice, Risk, Sheet, Task, TaskDays, Terms }
 
 fn shows_total(screen: Str, net: Str, confidence: Int) -> Bool {
   has_row(screen, ["Net total", "  {net},00 zł"])
     and has_row(screen, ["Confidence", " {confidence}%"])
+}
+
+// The column where this text ends, on the first line that has it.
+fn right_edge(screen: Str, text: Str) -> Int {
+  row = screen.lines().first_where(row => row.contains(text)) else panic("it's on the screen")
+  row.cut_text(text).0.char_count() + text.char_count()
+}
+
+// Ten options with names of 40 letters, on a sheet that hangs on the seed and can't be saved.
+fn crowded(
+  terms: Terms = Terms {},
+  days: TaskDays = 300,
+  impact: Impact = 100,
+  list_price: ListPrice? = none,
+) -> Driver {
+  risk = Risk { name: "Late", chance: 20, impact }
+  core = samples.task("Core", days, days, days, [risk.name])
+  features =
+    List.filled_by(10, at => Feature { name: "{"Ż".repeat(39)}{at}", is_on: false, list_price })
+  tasks = features.map(feature => Task { ..core, name: feature.name, feature: feature.name })
+  var driver =
+    Driver.new(Sheet.of(Terms { ..terms, trials: 100 }, tasks + [core], [risk], features))
+  driver.app.save_problem = `"plans/portal.json": it has changed since it was read`
+  driver
 }
 
 test "o lists the base and the options, and ticks add up their prices" {
@@ -28,15 +54,15 @@ test "o lists the base and the options, and ticks add up their prices" {
 
 test "the offer follows the sheet's changes and undos" {
   var driver = Driver.new(bare_portal())
-  to_step = "t{"\t".repeat(8)}\x15"
-  expect has_row(driver.press("{to_step}1\r{to_step}1 000\ro"), ["BLIK", "10 000,00 zł"])
+  two_changes = enter_term(:rounding_step, "1") + enter_term(:rounding_step, "1 000")
+  expect has_row(driver.press("{two_changes}o"), ["BLIK", "10 000,00 zł"])
   driver.press(escape)
   expect has_row(driver.press("uo"), ["BLIK", "9 440,00 zł"])
 }
 
 test "ticks change nothing, and are gone when the offer is opened again" {
   var driver = Driver.new(bank_and_courier())
-  before = driver.press("\t\t{down}")
+  before = driver.press("{to_features}{down}")
   opened = driver.press("o")
   expect shows_total(driver.press(" {down} "), "270 000", 99)
   expect driver.press(escape) == before and driver.session.focused_name() == "feature"
@@ -46,7 +72,7 @@ test "ticks change nothing, and are gone when the offer is opened again" {
 
 test "no key changes the sheet behind the offer" {
   var driver = Driver.new(quick_portal())
-  driver.press("+{each("", "\t\t", "\t\t{down}{down} ")}o")
+  driver.press("+{each("", to_features, "{to_mobile_app} ")}o")
   before = driver.app.book.sheet
   driver.press(each("u", "d", "]", "1", "+", " ", "t", "a", "\r", "\t\t "))
   expect driver.app.book.sheet == before
@@ -59,7 +85,7 @@ test "the offer warns of any pick's luck, or of too few trials" {
   expect driver.press("o").contains("The offer hangs on the seed.")
   expect not driver.press(escape).contains("hangs")
 
-  screen = driver.press("t\t\t\t\t\x1539\ro")
+  screen = driver.press(enter_term(:trials, "39") + "o")
   expect screen.contains("Too few trials for this confidence.") and not screen.contains("hangs")
 }
 
@@ -68,15 +94,6 @@ test "eleven options are refused, and ten are offered" {
   expect driver.press("o").contains("an offer can have ten options at most")
   screen = driver.press("do")
   expect screen.count("[ ] feature") == 10 and not screen.contains("feature 0")
-}
-
-const to_mobile_app = "\t\t{down}{down}"
-const to_list_price = "\r\t\t\x15"
-
-// The column where this text ends, on the first line that has it.
-fn right_edge(screen: Str, text: Str) -> Int {
-  row = screen.lines().first_where(row => row.contains(text)) else panic("it's on the screen")
-  row.cut_text(text).0.char_count() + text.char_count()
 }
 
 test "an option's list price and calculated price each stand under their heading" {
@@ -97,7 +114,8 @@ test "a list price stays as the terms and the name change, until it's cleared" {
   expect shows_total(listed, "238 290", 83) and has_row(listed, ["Gross total", "293 096,70 zł"])
 
   driver.press(escape)
-  moved = driver.press("t\t\x151 700{"\t".repeat(7)}\x151 000\r\r\x15Aplikacja\ro")
+  new_terms = enter_terms([(:day_rate, "1 700"), (:rounding_step, "1 000")])
+  moved = driver.press("{new_terms}\r{clear}Aplikacja\ro")
   expect has_row(moved, ["Base", "206 000,00 zł"])
   expect has_row(moved, ["Aplikacja", "43 000,00 zł  44 990,00 zł"])
 
@@ -128,14 +146,9 @@ test "a list price that's too low is refused, and raising it by the shortfall is
 }
 
 test "ten names of 40 letters fit in full, with NOT SAVED and both warnings" {
-  risk = Risk { name: "Late", chance: 20, impact: 10_000 }
-  core = samples.task("Core", 100_000, 100_000, 100_000, [risk.name])
-  features = List.filled_by(10, at => Feature { name: "{"Ż".repeat(39)}{at}", is_on: false })
-  tasks = features.map(feature => Task { ..core, name: feature.name, feature: feature.name })
-  terms = Terms { project: "P".repeat(40), day_rate: 1_000_000, trials: 100 }
-  var driver = Driver.new(Sheet.of(terms, tasks + [core], [risk], features))
-  driver.app.save_problem = `"plans/portal.json": it has changed since it was read`
-
+  terms = Terms { project: "P".repeat(40), day_rate: 1_000_000 }
+  var driver = crowded(terms, days: 100_000, impact: 10_000)
+  features = driver.app.book.sheet.features
   screen = driver.press("o")
   expect features.all(feature => has_row(screen, [feature.name, "00 000 000 000,00 zł"]))
   expect screen.contains(terms.project) and not screen.contains("…")
@@ -144,20 +157,8 @@ test "ten names of 40 letters fit in full, with NOT SAVED and both warnings" {
   expect has_row(screen, ["The price hangs on the seed", "zł net."])
 }
 
-// Ten options with names of 40 letters, on a sheet that hangs on the seed and can't be saved.
-fn crowded(list_price: ListPrice) -> Driver {
-  risk = Risk { name: "Late", chance: 20, impact: 100 }
-  core = samples.task("Core", 300, 300, 300, [risk.name])
-  features =
-    List.filled_by(10, at => Feature { name: "{"Ż".repeat(39)}{at}", is_on: false, list_price })
-  tasks = features.map(feature => Task { ..core, name: feature.name, feature: feature.name })
-  var driver = Driver.new(Sheet.of(Terms { trials: 100 }, tasks + [core], [risk], features))
-  driver.app.save_problem = `"plans/portal.json": it has changed since it was read`
-  driver
-}
-
 test "they also fit with two prices each, of under a million" {
-  var driver = crowded(999_999.99)
+  var driver = crowded(list_price: 999_999.99)
   screen = driver.press("o")
   for feature in driver.app.book.sheet.features {
     expect has_row(screen, [feature.name, "0 000,00 zł  999 999,99 zł"])
@@ -169,7 +170,7 @@ test "they also fit with two prices each, of under a million" {
 }
 
 test "a refusal that names all ten can be read in full" {
-  var driver = crowded(1)
+  var driver = crowded(list_price: 1)
   screen = driver.press("o")
   expect driver.app.book.sheet.features.all(feature => screen.contains(feature.name))
   expect screen.contains("Not opened") and screen.contains("zł).") and screen.contains("NOT SAVED")

@@ -1,12 +1,19 @@
 // Sheets for the other modules' tests.
 import random
+import ./changes { changed }
 import ./sheet {
   Estimate, Feature, Impact, ListPrice, Name, Percent, Risk, Sheet, Task, TaskDays, Terms,
 }
 
-const portal_json: [u8] = embed "../examples/portal.json"
+pub const portal_json: [u8] = embed "../examples/portal.json"
+pub const portal_offer: [u8] = embed "../examples/portal.offer.txt"
 
 pub fn portal() -> Sheet { Sheet.from_json(portal_json) }
+
+// The example with few trials, for tests that make many changes.
+pub fn quick_portal() -> Sheet {
+  changed(portal(), :set_terms(Terms { ..portal().terms, trials: 20 }))
+}
 
 pub fn task(
   name: Name,

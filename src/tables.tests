@@ -1,6 +1,7 @@
 import extra/tui { Frame }
-import ./driver { Driver, down, quick_portal }
-import ./samples { SheetPlan, portal }
+import ./driver { Driver }
+import ./keyboard { clear, down, to_features }
+import ./samples { SheetPlan, portal, quick_portal }
 
 // This is tall enough for all of the example's rows.
 const large = (120, 50)
@@ -35,7 +36,7 @@ test "a chosen risk lights up just its own tasks, while its table has the focus"
 test "the lights stay with a risk that drops in the ranking, and go with one that's deleted" {
   var driver = Driver.new(portal(), large)
   late = lit(edit driver, "\t")
-  expect lit(edit driver, "\r\t\x150\r") == late and driver.app.selected_risk_rank() == 2
+  expect lit(edit driver, "\r\t{clear}0\r") == late and driver.app.selected_risk_rank() == 2
   expect lit(edit driver, "d") == ["Order history", "Data migration"]
   expect lit(edit driver, "dd").is_empty()
 }
@@ -43,7 +44,8 @@ test "the lights stay with a risk that drops in the ranking, and go with one tha
 test "just the tasks that aren't in the price are dimmed" {
   var driver = Driver.new(quick_portal(), large)
   expect dimmed(edit driver, "") == ["Phone screens", "Store release"]
-  expect dimmed(edit driver, "\t\t ") == ["Invoice exchange", "Phone screens", "Store release"]
+  expect dimmed(edit driver, "{to_features} ")
+    == ["Invoice exchange", "Phone screens", "Store release"]
   expect dimmed(edit driver, "{down}{down} ") == ["Invoice exchange"]
 }
 

@@ -1,6 +1,7 @@
-import ./driver { Driver, color_letters, down, has_row, quick_portal }
+import ./driver { Driver, color_letters, has_row }
+import ./keyboard { down, enter_term, to_mobile_app }
 import ./quote { Quote }
-import ./samples { SheetPlan, portal, task, toss_up }
+import ./samples { SheetPlan, portal, quick_portal, task, toss_up }
 import ./sheet { Risk, Sheet, Terms }
 
 test "the screen shows the sheet, and the same figures as the export" {
@@ -28,7 +29,7 @@ test "a screen of any size can be drawn" (columns: u8, rows: u8, is_empty: Bool)
 
 test "Space switches a feature, and the price moves by what it was said to add" {
   var driver = Driver.new(portal())
-  screen = driver.press("\t\t{down}{down} ")
+  screen = driver.press("{to_mobile_app} ")
   expect has_row(screen, ["[x] Mobile app", "39 632,00"])
   expect has_row(screen, ["Net price", "232 928,00 zł"])
   expect screen.contains("The net price rose by 39 632,00 zł.")
@@ -38,7 +39,7 @@ test "Space switches a feature, and the price moves by what it was said to add" 
 
 test "the table marks a feature that's set not to be offered, on or off, until that's undone" {
   var driver = Driver.new(quick_portal())
-  expect has_row(driver.press("\t\t{down}{down}\r"), ["Offer when off", "[x] yes"])
+  expect has_row(driver.press("{to_mobile_app}\r"), ["Offer when off", "[x] yes"])
   expect has_row(driver.press("\t "), ["Offer when off", "[ ] no"])
   screen = driver.press("\r")
   expect screen.contains("Features (✗ not offered)") and screen.contains("[x] BLIK payments")
@@ -116,7 +117,7 @@ test "the screen warns for as long as the price hangs on the seed" {
   expect has_row(screen, ["Net price", net]) and screen.contains(seed_warning)
   expect driver.press("\t{down}").contains(seed_warning)
 
-  at_90_percent = driver.press("t\t\t\t\x1590\r")
+  at_90_percent = driver.press(enter_term(:confidence, "90"))
   expect has_row(at_90_percent, ["Net price at 90%", "300 000,00 zł"])
   expect not at_90_percent.contains("hangs")
   expect driver.press("u").contains(seed_warning)
