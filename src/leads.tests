@@ -57,6 +57,8 @@ fn price_in(name: Str) -> (Int, i128) {
   (sheet.terms.confidence, Quote.of(sheet).price.net)
 }
 
+fn file_names() -> List<Text> { scenarios.main_host().edit_disk(disk => disk.files.keys()) }
+
 fn has_file(name: Str) -> Bool { read_file(name) is not none }
 
 test "a lead who tries another's change and takes it back leaves their save alone" {
@@ -117,6 +119,28 @@ test "a change that another lead had saved too is NOT SAVED once they've moved o
   })
 }
 
+test "saves resume by themselves once a deleted file's bytes are put back" {
+  with_portal(() => {
+    lead = Lead.new()
+    remove_file("portal.json")
+    expect lead.press("+").contains("NOT SAVED")
+    write_file("portal.json", portal_json)
+    expect not lead.press("", pause: 1s).contains("NOT SAVED") and lead.quit_after("") == 0
+    expect not has_file("portal.rescue.json") and price_in("portal.json") == (81, 194_608_00)
+  })
+}
+
+test "another lead's change that was undone doesn't stop a save" {
+  with_portal(() => {
+    first = Lead.new()
+    first.press("+")
+    second = Lead.new()
+    expect first.quit_after("+u") == 0
+    expect not second.press("-").contains("NOT SAVED") and second.quit_after("") == 0
+    expect not has_file("portal.rescue.json") and price_in("portal.json") == (80, 193_296_00)
+  })
+}
+
 const outdated = "Not exported: the sheet's file has changed. Quit and open it again."
 
 test "neither document is exported after another lead's save, until the sheet is opened again" {
@@ -161,6 +185,27 @@ test "a new sheet that another lead saves first is only exported while the scree
     expect Lead.new("new.json").quit_after("+") == 0
     expect late.press("x").contains(outdated) and not has_file("new.quote.txt")
     expect late.press("+x").contains("Exported to")
+  })
+}
+
+test "a new sheet isn't exported before its first save, nor to its own file afterward" {
+  unsaved = "Not exported: nothing has been saved in this new sheet yet."
+  with_portal(() => {
+    lead = Lead.new("new.json --quote new.json")
+    expect lead.press("x").contains(unsaved) and lead.press("ox").contains(unsaved)
+    expect file_names() == ["portal.json"]
+    lead.press(escape)
+    expect lead.press("+x").contains("Not exported: the quote would replace the sheet itself.")
+  })
+}
+
+test "another lead's save is the reason given, even for an export to the sheet's own file" {
+  with_portal(() => {
+    late = Lead.new("portal.json --quote portal.json --offer portal.json")
+    expect late.press("ox").contains("Not exported: the offer would replace the sheet itself.")
+    expect Lead.new().quit_after("2") == 0
+    expect late.press("x").contains(outdated) and late.quit_after("") == 0
+    expect file_names() == ["portal.json"] and price_in("portal.json") == (80, 203_968_00)
   })
 }
 

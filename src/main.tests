@@ -1,7 +1,7 @@
 // How the real main starts, ends and prints.
 import ./changes { changed }
 import ./keyboard { ctrl_c }
-import ./samples { bank_and_courier, with_options }
+import ./samples { bank_and_courier, task, with_options }
 
 with main
 
@@ -41,6 +41,12 @@ test "q quits, and the terminal is put back" {
   expect Stdout.out.contains("Net price")
 }
 
+test "q and ? each close the list of keys, and the program goes on" {
+  Stdin.after(1s, "?{each("q", "?")}")
+  Stdin.after(2s, "+q")
+  expect main_with("sheet.json") == 0 and saved_confidence() == 81
+}
+
 test "Ctrl-C isn't a success" {
   run_as_written()
   Stdin.after(1s, ctrl_c)
@@ -73,6 +79,13 @@ test "--print-offer needs no terminal, and warns on standard error alone" {
 test "--print-offer needs the sheet, and can't be combined with --print" {
   expect main_with("missing.json --print-offer") == 1
   expect main_with("sheet.json --print-offer --print") == 2 and Stdout.out.is_empty()
+}
+
+test "--print-offer ignores case only for the Polish alphabet's letters" {
+  names = ["Etap 2", "Analiza", "école", "Über", "Etap 10", "Éclair"]
+  put_sheet(Sheet.of(sheet.Terms { trials: 20 }, names.map(name => task(name, 1, 2, 3)), [], []))
+  expect main_with("sheet.json --print-offer") == 0
+  expect Stdout.out.contains("- Éclair\n- Über\n- école\n- Analiza\n- Etap 10\n- Etap 2\n")
 }
 
 test "eleven options stop --print-offer but not --print, until one has no tasks" {

@@ -61,6 +61,13 @@ test "+ and - choose the confidence, from 1% to 99%" {
   expect driver.app.book.sheet.terms.confidence == 99
 }
 
+test "= raises the confidence as + does, and d says how far the price fell" {
+  var driver = Driver.new(portal())
+  expect has_row(driver.press(each("+", "=")), ["Net price at 81%", "194 608,00 zł"])
+  deleted = driver.press("ud")
+  expect deleted.contains("Deleted the task (u undoes). The net price fell by 19 648,00 zł.")
+}
+
 test "the histogram's colors follow the confidence, as the quoted effort does" {
   // The risk doubles the effort in about a fifth of the trials, so there are two bars.
   risk = Risk { name: "Late", chance: 20, impact: 100 }

@@ -13,14 +13,13 @@ import time
 import terminal
 
 TOP = os.getcwd()
-PORTAL = os.path.abspath(os.path.join(os.path.dirname(__file__), "../examples/portal.json"))
 SHEET = "plans/portal.json"
 
 
 def new_desk():
     os.chdir(tempfile.mkdtemp(dir=TOP))
     os.mkdir("plans")
-    shutil.copyfile(PORTAL, SHEET)
+    shutil.copyfile(terminal.PORTAL, SHEET)
 
 
 def late_leads(count):
@@ -59,6 +58,20 @@ def names_taken_by_a_pipe_and_a_link_out():
     assert b"portal.rescue-3.json" in terminal.read_to_end(keyboard) and program.wait() == 1
     assert not os.path.exists("../elsewhere")
     check_quote("portal.rescue-3.json", 79, "191 984,00 zł")
+
+
+def piped_in():
+    os.mkfifo("piped.json")
+    sender = subprocess.Popen(["cp", terminal.PORTAL, "piped.json"])
+    program, keyboard = terminal.start("piped.json")
+    assert sender.wait() == 0
+    os.write(keyboard, b"xq")
+    assert (
+        b"estimate: can't save the sheet, so it's kept in piped.rescue.json: "
+        b"its file no longer opens as a sheet"
+    ) in terminal.read_to_end(keyboard)
+    assert program.wait() == 0 and os.path.exists("piped.quote.txt")
+    check_quote("piped.rescue.json", 80, "193 296,00 zł")
 
 
 def several_leads_at_once():
@@ -131,6 +144,7 @@ def another_lead_stalls_in_a_save():
 for case in (
     closed_terminal,
     names_taken_by_a_pipe_and_a_link_out,
+    piped_in,
     several_leads_at_once,
     closed_while_busy,
     ctrl_c_held_down,

@@ -11,6 +11,7 @@ import termios
 import time
 
 PROGRAM = os.environ["PROGRAM"]
+PORTAL = os.path.abspath(os.path.join(os.path.dirname(__file__), "../examples/portal.json"))
 
 
 def start(*arguments):
