@@ -23,13 +23,12 @@ pub fn export_if_asked(edit app: App, paths: Paths, file: SheetFile) {
 
   // Nothing is written unless a check has just found that nobody has saved a different sheet.
   claim before Snapshot.replace_if_unchanged(_, _, _, _) {
-    last SheetFile.outdates(file, paths.sheet, old app.book.sheet) returned false
+    last SheetFile.read_standing(file, paths.sheet, old app.book.sheet) returned :current
   }
 
   // Neither goes in the sheet's file, and the offer doesn't go in the quote's.
   claim before Snapshot.replace_if_unchanged(_, path, _, _) {
-    (file.exists() or sheet_file.is_at(paths.sheet, old app.book.sheet) returned true)
-      and io.is_same_file(path, paths.sheet) returned false
+    io.is_same_file(path, paths.sheet) returned false
       and io.is_within(path, paths.sheet) returned false
       and (old app.offer is none or is_the_quote(path, paths.quote) returned false)
   }
@@ -54,13 +53,14 @@ pub fn export_if_asked(edit app: App, paths: Paths, file: SheetFile) {
   }
 
   {
-    if file.outdates(paths.sheet, app.book.sheet) {
+    standing = file.read_standing(paths.sheet, app.book.sheet)
+    if standing is :outdated {
       app.notice = "Not exported: the sheet's file has changed. Quit and open it again."
       return
     }
 
     // Until the sheet has a file, there's no telling which other paths will lead to that.
-    if not file.exists() and not sheet_file.is_at(paths.sheet, app.book.sheet) {
+    if standing is :never_saved {
       app.notice = "Not exported: nothing has been saved in this new sheet yet."
       return
     }
@@ -75,7 +75,7 @@ pub fn export_if_asked(edit app: App, paths: Paths, file: SheetFile) {
       return
     }
 
-    found = sheet_file.snapshot_of(path)
+    found = sheet_file.read_snapshot(path)
     if request is :keeping_old and found.bytes is some(contents) and contents != document {
       app.dialog = :replace_export("{path.display()}")
     } else {

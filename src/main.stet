@@ -61,11 +61,9 @@ fn open(path: Path) -> SheetFile {
 // tried again for as long as there's something to save.
 fn autosave(path: Path, edit state: State) {
   // Before the next key is read, the sheet is in its file, or else there's a warning to show.
-  claim state.file.holds(state.app.book.sheet)
-    or sheet_file.is_at(path, state.app.book.sheet) returned true
-    or state.app.save_problem is not none
+  claim state.file.counts_as_saved(path, state.app.book.sheet) or state.app.save_problem is not none
 
-  if state.file.holds(state.app.book.sheet) {
+  if state.file.is_last_saved(state.app.book.sheet) {
     state.app.save_problem = none
     return
   }
@@ -81,17 +79,13 @@ fn autosave(path: Path, edit state: State) {
 fn save_or_rescue(path: Path, stem: Str, edit file: SheetFile, opened: Sheet, current: Sheet) {
   // A sheet is either found in its file, or goes to a rescue. For a lead with no changes, it's
   // enough that the file still has some sheet.
-  claim (current == opened and SheetFile.loss(file, path) returned none)
-    or sheet_file.is_at(path, current) returned true
+  claim SheetFile.read_loss(file, path, current, current != opened) returned none
     or rescue(current, stem) called
   claim fails == (SheetFile.save failed _)
   claim if fails { rescue(current, stem) called }
-  claim if succeeds {
-    file.holds(current) or sheet_file.is_at(path, current) returned true
-  }
-
+  claim if succeeds { file.counts_as_saved(path, current) }
   claim before rescue(_, _, _) {
-    SheetFile.save failed _ or sheet_file.is_at returned false or SheetFile.loss returned some(_)
+    SheetFile.save failed _ or SheetFile.read_loss returned some(_)
   }
 
   claim before rescue(_, _, mode) { mode == (old file).mode_for_copies() }
@@ -101,14 +95,8 @@ fn save_or_rescue(path: Path, stem: Str, edit file: SheetFile, opened: Sheet, cu
     fail Failure { message: rescue_or_print(current, stem, file, "{e}") }
   }
 
-  reason: LogLine = if current == opened {
-    file.loss(path)?.reason else return
-  } else {
-    if sheet_file.is_at(path, current) { return }
-    "its file has changed since the last save"
-  }
-
-  Log.line("estimate: {rescue_or_print(current, stem, file, reason)}")
+  loss = file.read_loss(path, current, has_changes: current != opened) else return
+  Log.line("estimate: {rescue_or_print(current, stem, file, loss.reason)}")
 }
 
 // Returns a message that says where the sheet is.
@@ -151,7 +139,7 @@ fn run_on_screen(paths: Paths, stem: Str, file: SheetFile) -> ui.Ending {
 }
 
 fn check_exists(file: SheetFile) {
-  if not file.exists() {
+  if file.is_new() {
     fail Failure { message: "can't read the sheet: there's no such file" }
   }
 }

@@ -29,12 +29,12 @@ test "of several leads who save at once, one succeeds and the others are told" {
 test "wherever a save fails, the next one succeeds, even after an undo" {
   var file = saved_once()
   Fs.failing_changes = [each(0..8)]
-  file.save("sheet.json", version(11)) catch _ { expect not file.holds(version(11)) }
+  file.save("sheet.json", version(11)) catch _ { expect not file.is_last_saved(version(11)) }
 
   Fs.failing_changes = []
   next = version(each(10, 11, 12))
   file.save("sheet.json", next)
-  expect on_disk() == next and file.holds(next)
+  expect on_disk() == next and file.is_last_saved(next)
 }
 
 test "a save that only fails its last sync isn't mistaken for somebody else's" {
@@ -53,7 +53,8 @@ test "a power cut leaves the old sheet or the new one" {
   Disk.power_loss_after = each(0..10)
   file.save("sheet.json", version(11)) catch _ {}
   Disk.restart(each(0..10))
-  expect on_disk() == version(11) or (on_disk() == version(10) and not file.holds(version(11)))
+  expect on_disk() == version(11)
+    or (on_disk() == version(10) and not file.is_last_saved(version(11)))
 }
 
 test "a save that succeeds after a failed one survives a power cut" {
@@ -75,7 +76,7 @@ test "a save doesn't succeed just by being tried again, while syncs still fail" 
   next = version(each(10, 11, 12))
   for _ in 0..3 {
     expect file.save("sheet.json", next) fails _
-    expect not file.holds(next)
+    expect not file.is_last_saved(next)
   }
 }
 
@@ -163,7 +164,7 @@ test "a save that may have reached a file that then can't be read doesn't count 
   Fs.failing_calls = []
   next = version(each(10, 11))
   file.save("sheet.json", next) catch io.Error { reason: :changed, .. } {
-    expect on_disk() == version(11) and not file.holds(next)
+    expect on_disk() == version(11) and not file.is_last_saved(next)
     return
   }
 
