@@ -9,7 +9,8 @@ import ./quote { Grosze }
 import ./sheet { Confidence, Feature, Problem, RowKind, Sheet, Terms }
 import ./workbook { Workbook }
 
-pub type Dialog = form(Form) | help | replace_export(file: Text)
+pub type Document = quote | offer
+pub type Dialog = form(Form) | help | replace_export(Document, file: Text)
 pub type ExportRequest = keeping_old | replacing_old
 
 pub data App {
@@ -123,11 +124,6 @@ pub fn App.open_offer(edit self) {
 
     return
   }
-}
-
-// What x exports.
-pub fn App.document_name(self) -> Text {
-  if @offer is none { "quote" } else { "offer" }
 }
 
 pub fn App.edit_selected(edit self, kind: RowKind) {

@@ -1,14 +1,13 @@
 // The dialogs that open over the sheet.
 import extra/term_ui as ui
 import extra/tui { Style }
-import ./app { App }
+import ./app { App, Document }
 import ./forms { Form, Subject }
 import ./sheet { Name, Sheet }
 
 const width = ui.Length.fixed(64)
 
 pub fn show(edit app: App) {
-  document_name = app.document_name()
   edit dialog = app.dialog else return
   match edit dialog {
     :form(form) => match form_dialog(edit form, app.book.sheet) {
@@ -16,7 +15,7 @@ pub fn show(edit app: App) {
       :canceled => app.dialog = none
       :accepted => if app.submit_form() is some(field) { ui.focus(field.name) }
     }
-    :replace_export(file) => match replace_dialog(file, document_name) {
+    :replace_export(document, file) => match replace_dialog(document, file) {
       :pending => {}
       :canceled => app.dialog = none
       :accepted => (app.dialog, app.export_request) = (none, :replacing_old)
@@ -108,10 +107,10 @@ fn risk_boxes(edit marks: List<Name>, sheet: Sheet) {
   })
 }
 
-fn replace_dialog(file: Str, document_name: Str) -> Answer {
+fn replace_dialog(document: Document, file: Str) -> Answer {
   var answer = Answer.pending
   ui.dialog("replace", "Replace the file?", width: width, gap: 1, () => {
-    ui.text("{file} already exists, and differs from this {document_name}.")
+    ui.text("{file} already exists, and differs from this {document.name}.")
     if ui.is_pressed(:char('y'), help: "replace it") { answer = :accepted }
     if ui.is_pressed(:char('n'), help: "keep it") or ui.is_pressed(:escape) { answer = :canceled }
     ui.key_help()

@@ -2,13 +2,27 @@
 import file_changes { Snapshot }
 import file_details
 import io
-import ./app { App }
+import ./app { App, Document, ExportRequest }
 import ./export
-import ./sheet_file { SheetFile }
+import ./sheet { Sheet }
+import ./sheet_file { Mode, SheetFile }
 
 pub data Paths { sheet: Path, quote: Path, offer: Path }
 
-// What's already in the file may have been sent, so the user is asked before it's lost.
+// `mode` is for a new file, and none means the usual one. A file that's replaced keeps its own.
+type Export { document: Document, text: Text, path: Path, mode: Mode? }
+
+type Refusal = outdated | never_saved | replaces_sheet(Document) | replaces_quote
+
+fn Refusal.message(self) -> Text {
+  match self {
+    :outdated => "the sheet's file has changed. Quit and open it again"
+    :never_saved => "nothing has been saved in this new sheet yet"
+    :replaces_sheet(document) => "the {document.name} would replace the sheet itself"
+    :replaces_quote => "the offer would go to the quote's file"
+  }
+}
+
 pub fn export_if_asked(edit app: App, paths: Paths, file: SheetFile) {
   claim never uses files except [files.read, Snapshot.replace_if_unchanged]
 
@@ -46,47 +60,56 @@ pub fn export_if_asked(edit app: App, paths: Paths, file: SheetFile) {
   request = app.export_request.take() else return
 
   // A quote can take seconds to work out, so that comes before the checks.
-  (path, document) = if app.offer is some(open) {
-    (paths.offer, open.priced.offer.document())
-  } else {
-    (paths.quote, export.document(app.book.sheet))
-  }
-
-  {
-    standing = file.read_standing(paths.sheet, app.book.sheet)
-    if standing is :outdated {
-      app.notice = "Not exported: the sheet's file has changed. Quit and open it again."
-      return
-    }
-
-    // Until the sheet has a file, there's no telling which other paths will lead to that.
-    if standing is :never_saved {
-      app.notice = "Not exported: nothing has been saved in this new sheet yet."
-      return
-    }
-
-    if is_the_sheet(path, paths.sheet) {
-      app.notice = "Not exported: the {app.document_name()} would replace the sheet itself."
-      return
-    }
-
-    if app.offer is not none and is_the_quote(path, paths.quote) {
-      app.notice = "Not exported: the offer would go to the quote's file."
-      return
-    }
-
-    found = sheet_file.read_snapshot(path)
-    if request is :keeping_old and found.bytes is some(contents) and contents != document {
-      app.dialog = :replace_export("{path.display()}")
-    } else {
-      // A file that's replaced keeps its own mode.
-      mode: Int? = if app.offer is none { file.mode_for_copies() } else { none }
-      found.replace_if_unchanged(path, document, mode)
-      app.notice = "Exported to {path.display()}."
-    }
+  planned = Export.of(app, paths, file)
+  is_written = {
+    check_sheet(file, paths.sheet, app.book.sheet)
+    planned.check_path(paths)
+    planned.write(request)
   } catch e {
-    app.notice = "Not exported: {e}"
+    app.notice = match e {
+      Refusal(refusal) => "Not exported: {refusal.message()}."
+      io.Error(error) => "Not exported: {error}"
+    }
+
+    return
   }
+
+  if is_written {
+    app.notice = "Exported to {planned.path.display()}."
+  } else {
+    app.dialog = :replace_export(planned.document, "{planned.path.display()}")
+  }
+}
+
+fn Export.of(app: App, paths: Paths, file: SheetFile) -> Export {
+  if app.offer is some(open) {
+    Export { document: :offer, text: open.priced.offer.document(), path: paths.offer, mode: none }
+  } else {
+    text = export.document(app.book.sheet)
+    Export { document: :quote, text, path: paths.quote, mode: file.mode_for_copies() }
+  }
+}
+
+fn check_sheet(file: SheetFile, path: Path, sheet: Sheet) {
+  match file.read_standing(path, sheet) {
+    :current => {}
+    :outdated => fail Refusal.outdated
+    // Until the sheet has a file, there's no telling which other paths will lead to that.
+    :never_saved => fail Refusal.never_saved
+  }
+}
+
+fn Export.check_path(self, paths: Paths) {
+  if is_the_sheet(@path, paths.sheet) { fail Refusal.replaces_sheet(@document) }
+  if @document is :offer and is_the_quote(@path, paths.quote) { fail Refusal.replaces_quote }
+}
+
+// Returns false if the user has to be asked first, since other text in the file may have been sent.
+fn Export.write(self, request: ExportRequest) -> Bool {
+  found = sheet_file.read_snapshot(@path)
+  if request is :keeping_old and found.bytes is some(bytes) and bytes != @text { return false }
+  found.replace_if_unchanged(@path, @text, @mode)
+  true
 }
 
 // If the sheet's file has been deleted meanwhile, only `is_within` can tell.
@@ -106,7 +129,7 @@ fn destination(path: Path) -> Path {
   file_details.resolve_link(path) catch io.Error { reason: :invalid, .. } { path }
 }
 
-// For "plans/portal.json" and "quote", this is "portal.quote.txt".
-pub fn default_name(sheet_path: Str, document_name: Str) -> Text {
-  "{sheet_file.stem(sheet_path)}.{document_name}.txt"
+// For "plans/portal.json" and the quote, this is "portal.quote.txt".
+pub fn default_name(sheet_path: Str, document: Document) -> Text {
+  "{sheet_file.stem(sheet_path)}.{document.name}.txt"
 }

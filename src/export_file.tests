@@ -7,9 +7,9 @@ import ./sheet { Sheet, Terms }
 
 with Fs, Disk, FileInfo, FileControl = FakeDisk.new()
 
-expect default_name("plans/portal.json", "quote") == "portal.quote.txt"
-expect default_name("v1.2", "quote") == "v1.2.quote.txt"
-expect default_name("plans/portal.json", "offer") == "portal.offer.txt"
+expect default_name("plans/portal.json", :quote) == "portal.quote.txt"
+expect default_name("v1.2", :quote) == "v1.2.quote.txt"
+expect default_name("plans/portal.json", :offer) == "portal.offer.txt"
 
 fn paths_with(quote: Path) -> Paths { Paths { sheet: "sheet.json", quote, offer: "offer.txt" } }
 

@@ -10,7 +10,7 @@ import system
 import tasks
 import terminal
 import extra/term_ui as ui
-import ./app { App }
+import ./app { App, Document }
 import ./export
 import ./export_file { Paths }
 import ./picks { TooManyOptions }
@@ -171,8 +171,8 @@ fn print_offer(file: SheetFile) {
   }
 }
 
-fn export_path(named: cli.File?, sheet_name: cli.File, document_name: Str) -> Path {
-  named?.path() else "./{export_file.default_name(sheet_name.text(), document_name)}"
+fn export_path(named: cli.File?, sheet_name: cli.File, document: Document) -> Path {
+  named?.path() else "./{export_file.default_name(sheet_name.text(), document)}"
 }
 
 fn run(options: Options) -> u8 {
@@ -190,8 +190,8 @@ fn run(options: Options) -> u8 {
 
   paths = Paths {
     sheet: path,
-    quote: export_path(options.quote, options.sheet, "quote"),
-    offer: export_path(options.offer, options.sheet, "offer"),
+    quote: export_path(options.quote, options.sheet, :quote),
+    offer: export_path(options.offer, options.sheet, :offer),
   }
 
   // The screen handles these signals while it's open. Once it has closed, one such as a second
