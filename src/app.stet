@@ -1,11 +1,11 @@
 // The state of the interface, and what the user can do to it. It knows nothing about the screen.
 import ./changes { Change, FeatureHasTasks }
 import ./forms { Field, Form }
+import ./grosze { Grosze }
 import ./numbers { money }
 import ./open_offer { OpenOffer }
 import ./picks { TooManyOptions }
 import ./pricing { ListPricesTooLow }
-import ./quote { Grosze }
 import ./sheet { Confidence, Feature, Problem, RowKind, Sheet, Terms }
 import ./workbook { Workbook }
 

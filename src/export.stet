@@ -38,7 +38,10 @@ fn price_section(terms: Terms, quote: Quote) -> Text {
 }
 
 fn assumptions(terms: Terms, quote: Quote) -> Text {
-  luck = quote.luck.map(range => "\n- Another seed could give about {money_range(range)} net.")
+  luck = quote.luck.map(range => {
+    "\n- Another seed could give about {money_range(range.low, range.high)} net."
+  })
+
   """
     ASSUMPTIONS
     - The price pays for {total_days(quote.price.effort)} person-days at {money(terms.day_rate.units)} net a day.

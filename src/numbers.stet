@@ -1,5 +1,5 @@
 // Numbers as they're written in Poland, with spaces between thousands and a decimal comma.
-import ./quote { Grosze, LuckRange }
+import ./grosze { Grosze }
 import ./sheet { Days }
 
 pub fn count(number: Int) -> Text { in_polish("{number}") }
@@ -15,7 +15,11 @@ pub fn money(amount: Grosze) -> Text {
   "{zloty(amount)} zł"
 }
 
-pub fn money_range(range: LuckRange) -> Text { "{zloty(range.low)} to {money(range.high)}" }
+pub fn money_range(low: Grosze, high: Grosze) -> Text {
+  proved require 0 <= low <= high
+
+  "{zloty(low)} to {money(high)}"
+}
 
 pub fn zloty(amount: Grosze) -> Text {
   require amount >= 0

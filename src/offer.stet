@@ -2,8 +2,8 @@
 // no place for an estimate, a day rate, a risk or a warning.
 import time { Date }
 import unicode
+import ./grosze { Grosze, vat_on }
 import ./numbers { money }
-import ./quote { Grosze, vat_on }
 import ./sheet { Name, Percent }
 
 pub data Offer {

@@ -2,12 +2,13 @@
 part proofs/pricing
 
 import ./alphabet { sort_key }
+import ./grosze { Grosze }
 import ./numbers { money }
 import ./offer { Charge, Item, Offer, Option }
 import ./picks { OptionPosition, Pick, Picks, has_option, max_options, no_options, toggled }
-import ./quote { Grosze, NetPrice, net_price }
+import ./quote { NetPrice, net_price }
+import ./rounding { is_rounded_percent }
 import ./sheet { Confidence, Feature, Name, RoundingStep, Sheet, Task, Terms }
-import ./trials { is_rounded_percent }
 import ./warning { Warning }
 import ./work
 

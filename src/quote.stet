@@ -3,13 +3,12 @@ part proofs/quote
 
 import ./alphabet { sort_key }
 import ./changes { changed }
-import ./sheet { DayRate, Days, Feature, Percent, Risk, Sheet, Task, Terms, is_wanted }
+import ./grosze { Grosze, vat_on }
+import ./rounding { is_rounded_percent }
+import ./sheet { DayRate, Days, Feature, Risk, Sheet, Task, Terms, is_wanted }
 import ./spread { Spread, is_percentile }
-import ./trials { Trials, is_rounded_percent, minus, order_changes_no_total, plus, total }
+import ./trials { Trials, minus, order_changes_no_total, plus, total }
 import ./work { Work, pays_for }
-
-// Hundredths of a złoty. It's this wide so that no sheet's price can overflow.
-pub type Grosze = i128
 
 pub type Price { pub readonly effort: Days, pub readonly net: Grosze, pub readonly vat: Grosze }
   claim @net >= 0 and @vat >= 0
@@ -225,11 +224,4 @@ pub fn net_price(effort: Days, day_rate: DayRate) -> Grosze {
   claim pays_for(result, effort, day_rate) and not pays_for(result - 1, effort, day_rate)
 
   (i128(effort.units) * day_rate.units + 99).floor_div(100)
-}
-
-// As on a Polish invoice, half a grosz rounds up.
-pub fn vat_on(net: Grosze, vat: Percent) -> Grosze {
-  claim is_rounded_percent(result, net, vat)
-
-  (net * vat + 50).floor_div(100)
 }

@@ -2,8 +2,8 @@
 import extra/term_ui as ui
 import extra/tui { Style }
 import ./app { App }
+import ./grosze { Grosze }
 import ./numbers { days, zloty }
-import ./quote { Grosze }
 import ./sheet { Sheet, Task }
 
 const task_columns = [

@@ -5,6 +5,7 @@
 // sheet are compared on the same luck.
 import random
 import sha256
+import ./rounding { is_rounded_percent }
 import ./sheet { Days, Estimate, Impact, Percent, Risk, Seed, Task, TaskDays, Terms, TrialCount }
 
 pub data Trials { seed: Seed, count: TrialCount }
@@ -167,11 +168,6 @@ fn triangular(days: Estimate, bits: u64) -> TaskDays {
 
 // The uniform numbers in `triangular` are fractions of this.
 const one = 1 << 32
-
-// `share` is the whole number that's nearest to that percentage of `amount`. A half rounds up.
-pub spec fn is_rounded_percent(share: Int, amount: Int, percent: Int) -> Bool {
-  -50 < 100 * share - amount * percent <= 50
-}
 
 // Rounds to the nearest hundredth of a day.
 fn overrun(effort: TaskDays, impact: Impact) -> Days {

@@ -1,6 +1,7 @@
 // The warning on a price that owes too much to luck. The screen and the export word it alike.
+import ./grosze { Grosze }
 import ./numbers { money_range }
-import ./quote { Grosze, LuckRange }
+import ./quote { LuckRange }
 
 pub type Warning = hangs_on_seed(LuckRange) | too_few_trials
 
@@ -25,7 +26,8 @@ pub fn Warning.of(net: Grosze, luck: LuckRange?) -> Warning? {
 
 pub fn Warning.message(self) -> Text {
   match self {
-    :hangs_on_seed(range) => "The price hangs on the seed: {money_range(range)} net."
+    :hangs_on_seed(range) =>
+      "The price hangs on the seed: {money_range(range.low, range.high)} net."
     :too_few_trials => "Too few trials for this confidence."
   }
 }
