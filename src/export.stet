@@ -6,7 +6,6 @@ import ./alphabet { sort_key }
 import ./numbers { count, days, money, money_range, total_days }
 import ./quote { Quote }
 import ./sheet { Confidence, Sheet, Task, Terms }
-import ./warning { Warning }
 
 pub fn document(sheet: Sheet) -> Text {
   quote = Quote.of(sheet)
@@ -30,15 +29,11 @@ fn price_section(terms: Terms, quote: Quote) -> Text {
     ["Gross price", money(quote.price.gross())],
   ]
   prices = unicode.format_table(rows, [:left, :right])
-  if Warning.of(quote.price.net, quote.luck) is some(warning) {
-    "{prices}{warning.message()}\n"
-  } else {
-    prices
-  }
+  if quote.warning() is some(warning) { "{prices}{warning.message()}\n" } else { prices }
 }
 
 fn assumptions(terms: Terms, quote: Quote) -> Text {
-  luck = quote.luck.map(range => {
+  luck = quote.price.luck.map(range => {
     "\n- Another seed could give about {money_range(range.low, range.high)} net."
   })
 

@@ -2,7 +2,8 @@
 part proofs/picks
 
 import ./alphabet { sort_key }
-import ./quote { NetPrice, Quote, project_totals }
+import ./price { Price }
+import ./quote { Quote, project_totals }
 import ./sheet { Days, Feature, Name, Sheet, Task, is_wanted }
 import ./trials { Trials, plus }
 import ./work { Work }
@@ -117,14 +118,14 @@ pub fn Picks.totals(self, pick: Pick) -> List<Days> {
 }
 
 // The pick's quoted price.
-pub fn Picks.price(self, pick: Pick) -> NetPrice {
+pub fn Picks.price(self, pick: Pick) -> Price {
   claim @work(pick).has_price(result.net)
 
-  NetPrice.of(@sheet.terms, @totals(pick))
+  Price.of(@sheet.terms, @totals(pick))
 }
 
 // Each pick's price, at the position that's its number.
-pub fn Picks.prices(self) -> List<NetPrice> {
+pub fn Picks.prices(self) -> List<Price> {
   claim result.size == @count()
   claim every pick in 0..@count() { result[pick] == @price(pick) }
   claim every pick in 0..@count() { @work(pick).has_price(result[pick].net) }

@@ -6,7 +6,7 @@ import ./grosze { Grosze }
 import ./numbers { money }
 import ./offer { Charge, Item, Offer, Option }
 import ./picks { OptionPosition, Pick, Picks, has_option, max_options, no_options, toggled }
-import ./quote { NetPrice, net_price }
+import ./price { Price, net_price }
 import ./rounding { is_rounded_percent }
 import ./sheet { Confidence, Feature, Name, RoundingStep, Sheet, Task, Terms }
 import ./warning { Warning }
@@ -98,7 +98,7 @@ pub fn Pricing.of(sheet: Sheet) -> Pricing {
 
 // A list price can't be raised, and no other price makes up for it. So an offer that would sell
 // some pick for too little is refused.
-fn check_every_pick(offer: Offer, all: Picks, quoted: [NetPrice]) {
+fn check_every_pick(offer: Offer, all: Picks, quoted: [Price]) {
   proved require quoted.size == all.count()
   proved require every pick in 0..all.count() { all.work(pick).has_price(quoted[pick].net) }
   claim succeeds == pays_for_every_pick(offer, all)
@@ -120,7 +120,7 @@ fn check_every_pick(offer: Offer, all: Picks, quoted: [NetPrice]) {
 }
 
 // `quoted` has each pick's price.
-fn offer_for(all: Picks, quoted: [NetPrice]) -> Offer {
+fn offer_for(all: Picks, quoted: [Price]) -> Offer {
   proved require quoted.size == all.count()
   proved require every pick in 0..all.count() { all.work(pick).has_price(quoted[pick].net) }
   claim result.options.size == all.options.size and keeps_list_prices(result, all.sheet)
@@ -150,7 +150,7 @@ fn offer_for(all: Picks, quoted: [NetPrice]) -> Offer {
   }
 }
 
-fn priced_option(all: Picks, quoted: [NetPrice], at: OptionPosition) -> Option {
+fn priced_option(all: Picks, quoted: [Price], at: OptionPosition) -> Option {
   require at < all.options.size
   claim result.name == all.options[at].name
   claim is_option_charge(
@@ -179,7 +179,7 @@ spec fn is_option_charge(charge: Charge, feature: Feature, rise: Int, terms: Ter
   charge.net == listed.units and is_rounded_percent(charge.vat, charge.net, terms.vat)
 }
 
-fn calculated_charges(all: Picks, quoted: [NetPrice]) -> List<Charge?> {
+fn calculated_charges(all: Picks, quoted: [Price]) -> List<Charge?> {
   claim result.size == all.options.size
   claim every at in 0..all.options.size {
     (result[at] is none) == (all.options[at].list_price is none)
@@ -194,12 +194,12 @@ fn calculated_charges(all: Picks, quoted: [NetPrice]) -> List<Charge?> {
 }
 
 // What an option costs if it has no list price.
-fn calculated_charge(terms: Terms, quoted: [NetPrice], at: OptionPosition) -> Charge {
+fn calculated_charge(terms: Terms, quoted: [Price], at: OptionPosition) -> Charge {
   rounded_charge(terms, greatest_rise(quoted, at))
 }
 
 // Adding this option to a pick that lacks it never raises the price by more than that amount.
-spec fn covers_every_rise(amount: Int, quoted: [NetPrice], at: OptionPosition) -> Bool {
+spec fn covers_every_rise(amount: Int, quoted: [Price], at: OptionPosition) -> Bool {
   every pick in 0..quoted.size {
     pick < 1 << max_options
       and if not has_option(pick, at) {
@@ -209,14 +209,14 @@ spec fn covers_every_rise(amount: Int, quoted: [NetPrice], at: OptionPosition) -
   }
 }
 
-spec fn list_prices_cover_rises(options: [Feature], quoted: [NetPrice]) -> Bool {
+spec fn list_prices_cover_rises(options: [Feature], quoted: [Price]) -> Bool {
   every at, option in options {
     at < max_options
       and if option.list_price is some(listed) { covers_every_rise(listed.units, quoted, at) }
   }
 }
 
-fn greatest_rise(quoted: [NetPrice], at: OptionPosition) -> Grosze {
+fn greatest_rise(quoted: [Price], at: OptionPosition) -> Grosze {
   claim result >= 0 and covers_every_rise(result, quoted, at)
   claim result == 0 or not covers_every_rise(result - 1, quoted, at)
 
@@ -253,14 +253,14 @@ fn rounded_up(amount: Grosze, step: RoundingStep) -> Grosze {
   amount + (-amount).floor_mod(100 * step)
 }
 
-fn first_warning(quoted: [NetPrice]) -> Warning? {
+fn first_warning(quoted: [Price]) -> Warning? {
   claim if result is none {
-    every price in quoted { Warning.of(price.net, price.luck) is none }
+    every price in quoted { Warning.of(price) is none }
   } else {
-    any price in quoted { Warning.of(price.net, price.luck) == result }
+    any price in quoted { Warning.of(price) == result }
   }
 
-  quoted.filter_map(price => Warning.of(price.net, price.luck)).first()
+  quoted.filter_map(price => Warning.of(price)).first()
 }
 
 pub fn Pricing.total(self, pick: Pick) -> Charge {

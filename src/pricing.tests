@@ -55,9 +55,8 @@ test "a feature that's on is part of the base" {
 
 test "an offer can hang on the seed though the sheet's price doesn't" {
   sheet = bank_and_courier(bank_chance: 20)
-  quote = Quote.of(sheet)
   priced = Pricing.of(sheet)
-  expect Warning.of(quote.price.net, quote.luck) is none
+  expect Quote.of(sheet).warning() is none
   expect net_prices(priced) == [150_000_00, 60_000_00, 30_000_00]
   expect priced.warning is some(:hangs_on_seed(_))
   expect Pricing.of(bank_and_courier(Terms { trials: 39 }, 20)).warning == :too_few_trials
@@ -199,7 +198,7 @@ fn check_against_quotes(sheet: Sheet) {
     expect priced.confidence(pick) == min(99, 100 * paid / terms.trials)
   }
 
-  warnings = quotes.values().filter_map(quote => Warning.of(quote.price.net, quote.luck))
+  warnings = quotes.values().filter_map(quote => quote.warning())
   expect priced.warning == warnings.first()
 }
 

@@ -3,21 +3,14 @@ part proofs/quote
 
 import ./alphabet { sort_key }
 import ./changes { changed }
-import ./grosze { Grosze, vat_on }
+import ./grosze { Grosze }
+import ./price { Price, net_price }
 import ./rounding { is_rounded_percent }
-import ./sheet { DayRate, Days, Feature, Risk, Sheet, Task, Terms, is_wanted }
+import ./sheet { Days, Feature, Risk, Sheet, Task, is_wanted }
 import ./spread { Spread, is_percentile }
 import ./trials { Trials, minus, order_changes_no_total, plus, total }
+import ./warning { Warning }
 import ./work { Work, pays_for }
-
-pub type Price { pub readonly effort: Days, pub readonly net: Grosze, pub readonly vat: Grosze }
-  claim @net >= 0 and @vat >= 0
-
-pub fn Price.gross(self) -> Grosze { @net + @vat }
-
-// The net prices that another seed could give.
-pub type LuckRange { pub readonly low: Grosze, pub readonly high: Grosze }
-  claim 0 <= @low <= @high
 
 // How far the net price would fall if this risk alone were ruled out.
 pub type RiskCost { pub readonly risk: Risk, pub readonly adds: Grosze }
@@ -30,8 +23,6 @@ pub type FeatureCost { pub readonly feature: Feature, pub readonly adds: Grosze 
 pub type Quote {
   pub readonly price: Price,
   pub readonly spread: Spread,
-  // This is none if there are too few trials to tell.
-  pub readonly luck: LuckRange?,
   // What all the risks add together. Percentiles don't add up, so this isn't the sum of `risks`.
   pub readonly risk_reserve: Grosze,
   // The most expensive comes first.
@@ -40,7 +31,6 @@ pub type Quote {
   pub readonly features: List<FeatureCost>,
 }
   claim 0 <= @risk_reserve <= @price.net
-  claim if @luck is some(range) { range.low <= @price.net <= range.high }
 
 // The whole project's effort in each trial.
 pub fn project_totals(sheet: Sheet) -> List<Days> {
@@ -54,8 +44,7 @@ pub fn Quote.of(sheet: Sheet) -> Quote {
   claim is_percentile(result.price.effort, project_totals(sheet), sheet.terms.confidence)
   claim result.price.net == net_price(result.price.effort, sheet.terms.day_rate)
   claim is_rounded_percent(result.price.vat, result.price.net, sheet.terms.vat)
-  claim result.price == price_of(sheet.terms, project_totals(sheet))
-  claim result.luck == luck_of(sheet.terms, Spread.of(project_totals(sheet)))
+  claim result.price == Price.of(sheet.terms, project_totals(sheet))
 
   // A client who works out the gross price from the net one gets the same figure.
   claim is_rounded_percent(result.price.gross(), result.price.net, 100 + sheet.terms.vat)
@@ -83,7 +72,7 @@ pub fn Quote.of(sheet: Sheet) -> Quote {
 
   tasks = sheet.included_tasks()
   totals = project_totals(sheet)
-  price = price_of(sheet.terms, totals)
+  price = Price.of(sheet.terms, totals)
   prove whole.has_totals(totals) and whole.has_price(price.net)
   risks = sheet.risks.map(risk => risk_cost(sheet, risk, tasks, totals, price.net))
   features = sheet.features.map(feature => feature_cost(sheet, feature, totals, price.net))
@@ -99,46 +88,10 @@ pub fn Quote.of(sheet: Sheet) -> Quote {
     )
   }
 
-  sorted = Spread.of(totals)
-  luck = luck_of(sheet.terms, sorted)
-  Quote { price, spread: sorted, luck, risk_reserve, risks: ranked(risks), features }
+  Quote { price, spread: Spread.of(totals), risk_reserve, risks: ranked(risks), features }
 }
 
-// As much of a quote as an offer needs for each pick of its options.
-pub type NetPrice { pub readonly net: Grosze, pub readonly luck: LuckRange? }
-  claim @net >= 0
-
-pub fn NetPrice.of(terms: Terms, take totals: List<Days>) -> NetPrice {
-  require totals.size > 0
-  proved require every needed in totals { needed >= 0 }
-  claim result.luck == luck_of(terms, Spread.of(old totals))
-  claim every priced: Work {
-    if priced.terms == terms and priced.has_totals(old totals) { priced.has_price(result.net) }
-  } by {
-    work.percentile_gives_price(
-      priced,
-      old totals,
-      Spread.of(old totals).effort_at(terms.confidence),
-      result.net,
-    )
-  }
-
-  sorted = Spread.of(totals)
-  net = net_price(sorted.effort_at(terms.confidence), terms.day_rate)
-  NetPrice { net, luck: luck_of(terms, sorted) }
-}
-
-fn luck_of(terms: Terms, sorted: Spread) -> LuckRange? {
-  proved require sorted.least() >= 0
-  spec efforts = sorted.luck_range(terms.confidence)
-  claim (result is none) == (efforts is none)
-  claim if result is some(range) and efforts is some((low, high)) {
-    range.low == net_price(low, terms.day_rate) and range.high == net_price(high, terms.day_rate)
-  }
-
-  (low, high) = try sorted.luck_range(terms.confidence)
-  LuckRange { low: net_price(low, terms.day_rate), high: net_price(high, terms.day_rate) }
-}
+pub fn Quote.warning(self) -> Warning? { Warning.of(@price) }
 
 fn risk_cost(sheet: Sheet, risk: Risk, tasks: [Task], totals: [Days], net: Grosze) -> RiskCost {
   proved require sheet.risks.has(risk), tasks == Work.of(sheet).tasks
@@ -148,7 +101,7 @@ fn risk_cost(sheet: Sheet, risk: Risk, tasks: [Task], totals: [Days], net: Grosz
 
   lowered = minus(totals, Trials.of(sheet.terms).extras(risk, tasks))
   prove safer.has_totals(lowered) by { work.risk_adds_its_extra(sheet, risk) }
-  ruled_out = price_of(sheet.terms, lowered).net
+  ruled_out = Price.of(sheet.terms, lowered).net
   proof work.more_work_never_costs_less(safer, ruled_out, Work.of(sheet), net)
   RiskCost { risk, adds: net - ruled_out }
 }
@@ -170,7 +123,7 @@ fn reserve(sheet: Sheet, net: Grosze) -> Grosze {
 
   totals = Trials.of(sheet.terms).totals(sheet.included_tasks(), [])
   prove Work.of(sheet).riskless().has_totals(totals)
-  riskless = price_of(sheet.terms, totals).net
+  riskless = Price.of(sheet.terms, totals).net
   proof work.risks_never_lower_a_price(Work.of(sheet), net, riskless)
   net - riskless
 }
@@ -193,35 +146,10 @@ fn feature_cost(sheet: Sheet, feature: Feature, totals: [Days], net: Grosze) -> 
   own = Trials.of(sheet.terms).totals(sheet.tasks_of(feature), sheet.risks)
   moved = if feature.is_on { minus(totals, own) } else { plus(totals, own) }
   prove Work.switched(sheet, feature, not feature.is_on).has_totals(moved)
-  switched = price_of(sheet.terms, moved).net
+  switched = Price.of(sheet.terms, moved).net
   (off, on) = if feature.is_on { (switched, net) } else { (net, switched) }
 
   spec less = Work.switched(sheet, feature, false)
   proof work.more_work_never_costs_less(less, off, Work.switched(sheet, feature, true), on)
   FeatureCost { feature, adds: on - off }
-}
-
-// The price of a project whose trials came to these totals.
-fn price_of(terms: Terms, totals: [Days]) -> Price {
-  require totals.size > 0
-  proved require every needed in totals { needed >= 0 }
-  claim is_percentile(result.effort, totals, terms.confidence)
-  claim 100 * totals.count(needed => pays_for(result.net, needed, terms.day_rate))
-    >= terms.confidence * totals.size
-  claim every priced: Work {
-    if priced.terms == terms and priced.has_totals(totals) { priced.has_price(result.net) }
-  } by {
-    work.percentile_gives_price(priced, totals, result.effort, result.net)
-  }
-
-  effort = Spread.of(totals).effort_at(terms.confidence)
-  net = net_price(effort, terms.day_rate)
-  Price { effort, net, vat: vat_on(net, terms.vat) }
-}
-
-// Rounds up to a grosz, so that the price pays for all of the effort.
-pub fn net_price(effort: Days, day_rate: DayRate) -> Grosze {
-  claim pays_for(result, effort, day_rate) and not pays_for(result - 1, effort, day_rate)
-
-  (i128(effort.units) * day_rate.units + 99).floor_div(100)
 }

@@ -1,17 +1,22 @@
 import ./samples { SheetPlan, portal, shuffled, task, toss_up }
-import ./sheet { Task }
+import ./sheet { Task, Terms }
+
+fn figures(quote: Quote) -> (Days, Grosze, Grosze) {
+  (quote.price.effort, quote.price.net, quote.price.vat)
+}
+
+fn luck_ends(quote: Quote) -> (Grosze, Grosze) {
+  range = quote.price.luck else panic("it has enough trials")
+  (range.low, range.high)
+}
 
 test "a certain project is priced at the day rate, plus VAT" {
   quote = Quote.of(Sheet.of(Terms { day_rate: 1600 }, [task("A", 12.5, 12.5, 12.5)], [], []))
-  expect quote.price == Price { effort: 12.5, net: 20_000_00, vat: 4_600_00 }
+  expect figures(quote) == (12.5, 20_000_00, 4_600_00)
   expect quote.price.gross() == 24_600_00
 }
 
-test "an empty sheet costs nothing" {
-  expect Quote.of(Sheet.empty()).price == Price { effort: 0, net: 0, vat: 0 }
-}
-
-test "a part of a grosz rounds up in the price" { expect net_price(0.01, 1000.01) == 10_01 }
+test "an empty sheet costs nothing" { expect figures(Quote.of(Sheet.empty())) == (0, 0, 0) }
 
 test "the figure for many tasks is far below the sum of their own percentiles" {
   // Each task's own 90th percentile is 15.53, so those add up to 1553. The total is nearly normal,
@@ -96,18 +101,18 @@ test "a price beyond 64 bits is still exact" {
 test "whichever price a seed gives, the luck range has the other too" {
   (seed, net) = each((1, 300_000_00), (10, 150_000_00))
   quote = Quote.of(toss_up(Terms { seed }))
-  expect quote.price.net == net and quote.luck == LuckRange { low: 150_000_00, high: 300_000_00 }
+  expect quote.price.net == net and luck_ends(quote) == (150_000_00, 300_000_00)
 }
 
 test "a confidence that's clear of the risk's chance leaves nothing to luck" {
   quote = Quote.of(toss_up(Terms { confidence: 90 }))
   expect quote.price.net == 300_000_00
-  expect quote.luck == LuckRange { low: 300_000_00, high: 300_000_00 }
+  expect luck_ends(quote) == (300_000_00, 300_000_00)
 }
 
 test "the example's luck range is narrow" {
   quote = Quote.of(portal())
-  range = quote.luck else panic("it has enough trials")
+  (low, high) = luck_ends(quote)
   expect quote.price.net == 193_296_00
-  expect 190_432_00 <= range.low <= 191_984_00 and 194_608_00 <= range.high <= 195_984_00
+  expect 190_432_00 <= low <= 191_984_00 and 194_608_00 <= high <= 195_984_00
 }

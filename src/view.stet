@@ -9,7 +9,6 @@ import ./numbers { count, money, total_days }
 import ./offer_view
 import ./sheet { RowKind }
 import ./tables
-import ./warning { Warning }
 import ./workbook { Workbook }
 
 pub const highlight = Style { color: :yellow, bold: true }
@@ -44,8 +43,7 @@ pub fn show(edit app: App) {
   sheet_keys(edit app)
   if app.offer is not none { offer_view.show(edit app) }
   dialogs.show(edit app)
-  quote = app.book.quote
-  if Warning.of(quote.price.net, quote.luck) is some(warning) { bottom_line(warning.message()) }
+  if app.book.quote.warning() is some(warning) { bottom_line(warning.message()) }
 }
 
 fn row_keys(edit app: App, kind: RowKind) {

@@ -2,10 +2,7 @@ import ./quote { Quote }
 import ./samples { portal, task, toss_up }
 import ./sheet { Days, Risk, Sheet, Terms }
 
-fn warning_on(sheet: Sheet) -> Text? {
-  quote = Quote.of(sheet)
-  Warning.of(quote.price.net, quote.luck)?.message()
-}
+fn warning_on(sheet: Sheet) -> Text? { Quote.of(sheet).warning()?.message() }
 
 test "it warns of a lucky price and of an unlucky one" {
   expect warning_on(toss_up(Terms { seed: each(1, 10) }))

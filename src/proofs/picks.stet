@@ -10,8 +10,7 @@ pub proof fn a_pick_is_quoted_as_its_sheet_is(all: Picks, pick: Pick, switched: 
   })
 
   claim all.work(pick) == Work.of(switched)
-  claim all.price(pick).net == Quote.of(switched).price.net
-  claim all.price(pick).luck == Quote.of(switched).luck
+  claim all.price(pick) == Quote.of(switched).price
 
   prove every task in switched.tasks {
     is_wanted(task, switched.features)

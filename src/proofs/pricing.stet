@@ -1,7 +1,7 @@
 // Why prices that cover each option's greatest rise add up to enough for any pick.
 part of pricing
 
-proof fn covered_rises_pay_for_every_pick(offer: Offer, all: Picks, quoted: [NetPrice]) {
+proof fn covered_rises_pay_for_every_pick(offer: Offer, all: Picks, quoted: [Price]) {
   require quoted.size == all.count(), offer.options.size == all.options.size
   require every pick in 0..all.count() { all.work(pick).has_price(quoted[pick].net) }
   require quoted[no_options].net <= offer.base.charge.net
@@ -18,7 +18,7 @@ proof fn covered_rises_pay_for_every_pick(offer: Offer, all: Picks, quoted: [Net
 }
 
 // A pick can be built by adding its options in order, and no step costs more than its option does.
-proof fn rises_add_up(options: [Option], quoted: [NetPrice], pick: Pick) {
+proof fn rises_add_up(options: [Option], quoted: [Price], pick: Pick) {
   require options.size <= max_options, pick < quoted.size
   require every at, option in options { covers_every_rise(option.item.charge.net, quoted, at) }
 

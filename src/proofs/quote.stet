@@ -8,7 +8,6 @@ pub proof fn order_changes_no_price(a: Sheet, b: Sheet) {
 
   claim project_totals(a) == project_totals(b)
   claim Quote.of(a).price == Quote.of(b).price
-  claim Quote.of(a).luck == Quote.of(b).luck
 
   // Both sheets include the same tasks, so each trial adds up the same numbers.
   prove is_permutation(a.included_tasks(), b.included_tasks())
