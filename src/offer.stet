@@ -20,6 +20,8 @@ pub data Option { name: Name, item: Item }
 // Some work, and what it costs.
 pub data Item { tasks: List<Name>, charge: Charge }
 
+// What the client is asked to pay. It comes from Prices, rounded up to the step, or from a list
+// price. Unlike a Price, it tells nothing of the effort or the trials.
 pub type Charge { pub readonly net: Grosze, pub readonly vat: Grosze }
   claim @net >= 0 and @vat >= 0
 

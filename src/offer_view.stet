@@ -27,24 +27,23 @@ pub fn show(edit app: App) {
 const net_heading = "Net price"
 
 fn prices(edit open: OpenOffer, edit selected: Size) {
-  (offer, calculated) = (open.priced.offer, open.priced.calculated)
-  nets = offer.options.map(option => money(option.item.charge.net))
-  has_list_prices = calculated.any(charge => charge is not none)
+  options = open.priced.options
+  nets = options.map(option => money(option.charge().net))
+  has_list_prices = options.any(option => option.listed is not none)
   line(
     "",
     columns(if has_list_prices { "Calculated" } else { none }, net_heading, nets),
     ui.theme().muted,
   )
-  line("    Base", money(offer.base.charge.net))
+  line("    Base", money(open.priced.offer.base.charge.net))
 
-  options = offer.options
   if options.is_empty() {
     return ui.label("    There are no options.", style: ui.theme().muted)
   }
 
   selected = ui.list("option", options.size, selected, height: :at_most(options.size), at => {
     box = if has_option(open.ticked, at) { "[x]" } else { "[ ]" }
-    beside = calculated[at].map(charge => money(charge.net))
+    beside = options[at].listed.map(_ => money(options[at].calculated.net))
     figure("{box} {options[at].name}", columns(beside, nets[at], nets))
   })
 

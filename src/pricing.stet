@@ -15,15 +15,30 @@ import ./work
 // An offer, with what only the firm may know about it.
 pub type Pricing {
   pub readonly offer: Offer,
-  // For each option with a list price, what it would cost without. This is none for the others.
-  pub readonly calculated: List<Charge?>,
+  pub readonly options: List<PricedOption>,
   // That of the first pick whose quote would have one.
   pub readonly warning: Warning?,
   picks: Picks,
 }
+  claim @offer.options == @options.map(option => option.for_client())
   claim @offer.options.size == @picks.options.size
   claim pays_for_every_pick(@offer, @picks)
   claim keeps_list_prices(@offer, @picks.sheet)
+
+// An option as the firm sees it, with its calculated price and any list price.
+pub type PricedOption {
+  pub readonly name: Name,
+  tasks: List<Name>,
+  pub readonly calculated: Charge,
+  pub readonly listed: Charge?,
+}
+
+// What the option is offered at.
+pub fn PricedOption.charge(self) -> Charge { @listed else @calculated }
+
+fn PricedOption.for_client(self) -> Option {
+  Option { name: @name, item: Item { tasks: @tasks, charge: @charge() } }
+}
 
 // A client who has been told a feature's list price never finds another price under its name.
 spec fn keeps_list_prices(offer: Offer, sheet: Sheet) -> Bool {
@@ -70,7 +85,8 @@ pub fn ListPricesTooLow.message(self) -> Text {
 
 pub fn Pricing.of(sheet: Sheet) -> Pricing {
   claim succeeds
-    == (Picks.of(sheet) returns all and pays_for_every_pick(offer_for(all, all.prices()), all))
+    == (Picks.of(sheet) returns all
+      and pays_for_every_pick(offer_for(all, all.prices(), priced_options(all, all.prices())), all))
 
   // Only a list price that's below what its option can add leaves a pick short.
   claim if Picks.of(sheet) returns all and list_prices_cover_rises(all.options, all.prices()) {
@@ -79,26 +95,26 @@ pub fn Pricing.of(sheet: Sheet) -> Pricing {
 
   claim if succeeds { result.picks.sheet == sheet }
   claim if succeeds {
-    result.offer == offer_for(result.picks, result.picks.prices())
+    result.options == priced_options(result.picks, result.picks.prices())
   }
 
   claim if succeeds {
-    result.calculated == calculated_charges(result.picks, result.picks.prices())
+    result.offer == offer_for(result.picks, result.picks.prices(), result.options)
   }
 
   claim if succeeds { result.warning == first_warning(result.picks.prices()) }
 
   all = Picks.of(sheet)
   quoted = all.prices()
-  offer = offer_for(all, quoted)
-  check_every_pick(offer, all, quoted)
-  calculated = calculated_charges(all, quoted)
-  Pricing { offer, calculated, warning: first_warning(quoted), picks: all }
+  options = priced_options(all, quoted)
+  offer = offer_for(all, quoted, options)
+  check_every_pick(offer, all, quoted, options)
+  Pricing { offer, options, warning: first_warning(quoted), picks: all }
 }
 
 // A list price can't be raised, and no other price makes up for it. So an offer that would sell
 // some pick for too little is refused.
-fn check_every_pick(offer: Offer, all: Picks, quoted: [Price]) {
+fn check_every_pick(offer: Offer, all: Picks, quoted: [Price], options: [PricedOption]) {
   proved require quoted.size == all.count()
   proved require every pick in 0..all.count() { all.work(pick).has_price(quoted[pick].net) }
   claim succeeds == pays_for_every_pick(offer, all)
@@ -107,37 +123,28 @@ fn check_every_pick(offer: Offer, all: Picks, quoted: [Price]) {
   worst = shortfalls.find_max_by(shortfall => shortfall) else panic("there's always the empty pick")
   if shortfalls[worst] <= 0 { return }
 
-  terms = all.sheet.terms
   var causes = List<(Name, Charge)>()
-  for at, option in offer.options {
-    calculated = calculated_charge(terms, quoted, at)
-    if has_option(worst, at) and option.item.charge.net < calculated.net {
-      causes.push((option.name, calculated))
+  for at, option in options {
+    if has_option(worst, at) and option.charge().net < option.calculated.net {
+      causes.push((option.name, option.calculated))
     }
   }
 
-  fail ListPricesTooLow { shortfall: shortfalls[worst], confidence: terms.confidence, causes }
+  confidence = all.sheet.terms.confidence
+  fail ListPricesTooLow { shortfall: shortfalls[worst], confidence, causes }
 }
 
 // `quoted` has each pick's price.
-fn offer_for(all: Picks, quoted: [Price]) -> Offer {
-  proved require quoted.size == all.count()
+fn offer_for(all: Picks, quoted: [Price], options: [PricedOption]) -> Offer {
+  proved require quoted.size == all.count(), are_priced(options, all, quoted)
   proved require every pick in 0..all.count() { all.work(pick).has_price(quoted[pick].net) }
-  claim result.options.size == all.options.size and keeps_list_prices(result, all.sheet)
+  claim keeps_list_prices(result, all.sheet) by { list_prices_are_kept(result, all, options) }
   claim if list_prices_cover_rises(all.options, quoted) { pays_for_every_pick(result, all) } by {
     covered_rises_pay_for_every_pick(result, all, quoted)
   }
 
   claim is_charge_for(result.base.charge, quoted[no_options].net, all.sheet.terms)
-  claim every at in 0..all.options.size {
-    result.options[at].name == all.options[at].name
-      and is_option_charge(
-        result.options[at].item.charge,
-        all.options[at],
-        greatest_rise(quoted, at),
-        all.sheet.terms,
-      )
-  }
+  claim result.options == options.map(option => option.for_client())
 
   terms = all.sheet.terms
   Offer {
@@ -145,57 +152,55 @@ fn offer_for(all: Picks, quoted: [Price]) -> Offer {
     client: terms.client,
     valid_until: terms.valid_until,
     vat: terms.vat,
-    base: item(all.sheet.included_tasks(), rounded_charge(terms, quoted[no_options].net)),
-    options: List.filled_by(all.options.size, at => priced_option(all, quoted, at)),
+    base: Item {
+      tasks: sorted_names(all.sheet.included_tasks()),
+      charge: rounded_charge(terms, quoted[no_options].net),
+    },
+    options: options.map(option => option.for_client()),
   }
 }
 
-fn priced_option(all: Picks, quoted: [Price], at: OptionPosition) -> Option {
-  require at < all.options.size
-  claim result.name == all.options[at].name
-  claim is_option_charge(
-    result.item.charge,
-    all.options[at],
-    greatest_rise(quoted, at),
-    all.sheet.terms,
-  )
-  claim if list_prices_cover_rises(all.options, quoted) {
-    covers_every_rise(result.item.charge.net, quoted, at)
-  }
-
-  (feature, terms) = (all.options[at], all.sheet.terms)
-  charge = if feature.list_price is some(listed) {
-    Charge.of(listed.units, terms.vat)
-  } else {
-    calculated_charge(terms, quoted, at)
-  }
-
-  Option { name: feature.name, item: item(all.sheet.tasks_of(feature), charge) }
-}
-
-// The net price is the feature's list price, or else the rise rounded up to the step.
-spec fn is_option_charge(charge: Charge, feature: Feature, rise: Int, terms: Terms) -> Bool {
-  listed = feature.list_price else return is_charge_for(charge, rise, terms)
-  charge.net == listed.units and is_rounded_percent(charge.vat, charge.net, terms.vat)
-}
-
-fn calculated_charges(all: Picks, quoted: [Price]) -> List<Charge?> {
-  claim result.size == all.options.size
+fn priced_options(all: Picks, quoted: [Price]) -> List<PricedOption> {
+  claim are_priced(result, all, quoted)
   claim every at in 0..all.options.size {
-    (result[at] is none) == (all.options[at].list_price is none)
-      and if result[at] is some(charge) {
-        is_charge_for(charge, greatest_rise(quoted, at), all.sheet.terms)
-      }
+    is_charge_for(result[at].calculated, greatest_rise(quoted, at), all.sheet.terms)
   }
 
   List.filled_by(all.options.size, at => {
-    all.options[at].list_price.map(_ => calculated_charge(all.sheet.terms, quoted, at))
+    priced_option(all.sheet, all.options[at], greatest_rise(quoted, at))
   })
 }
 
-// What an option costs if it has no list price.
-fn calculated_charge(terms: Terms, quoted: [Price], at: OptionPosition) -> Charge {
-  rounded_charge(terms, greatest_rise(quoted, at))
+// `rise` is the most that the feature adds to any pick.
+fn priced_option(sheet: Sheet, feature: Feature, rise: Grosze) -> PricedOption {
+  proved require rise >= 0
+  claim is_option_for(result, feature, sheet.terms)
+  claim is_charge_for(result.calculated, rise, sheet.terms)
+
+  PricedOption {
+    name: feature.name,
+    tasks: sorted_names(sheet.tasks_of(feature)),
+    calculated: rounded_charge(sheet.terms, rise),
+    listed: feature.list_price.map(listed => Charge.of(listed.units, sheet.terms.vat)),
+  }
+}
+
+// Each of the sheet's options is here, with a calculated price that's enough for any pick.
+spec fn are_priced(options: [PricedOption], all: Picks, quoted: [Price]) -> Bool {
+  options.size == all.options.size and every at in 0..all.options.size {
+    is_option_for(options[at], all.options[at], all.sheet.terms)
+      and covers_every_rise(options[at].calculated.net, quoted, at)
+  }
+}
+
+// It's offered at the feature's list price, or else at its calculated price.
+spec fn is_option_for(option: PricedOption, feature: Feature, terms: Terms) -> Bool {
+  if option.name != feature.name { return false }
+  charge = option.charge()
+  listed = feature.list_price else return option.listed is none and charge == option.calculated
+  option.listed == charge
+    and charge.net == listed.units
+    and is_rounded_percent(charge.vat, charge.net, terms.vat)
 }
 
 // Adding this option to a pick that lacks it never raises the price by more than that amount.
@@ -238,8 +243,8 @@ spec fn is_charge_for(charge: Charge, amount: Int, terms: Terms) -> Bool {
     and is_rounded_percent(charge.vat, charge.net, terms.vat)
 }
 
-fn item(tasks: [Task], charge: Charge) -> Item {
-  Item { tasks: tasks.map(task => task.name).sorted_by(name => sort_key(name)), charge }
+fn sorted_names(tasks: [Task]) -> List<Name> {
+  tasks.map(task => task.name).sorted_by(name => sort_key(name))
 }
 
 fn rounded_charge(terms: Terms, net: Grosze) -> Charge {

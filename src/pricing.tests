@@ -183,7 +183,8 @@ fn check_against_quotes(sheet: Sheet) {
   expect priced.offer.options.map(option => Text(option.name)) == names
   expect net_prices(priced) == [base] + offered.values()
   for at, name in names {
-    expect priced.calculated[at]?.net == if listed[name] is none { none } else { calculated[name] }
+    expect priced.options[at].calculated.net == calculated[name]
+    expect priced.options[at].listed?.net == listed[name]
   }
 
   for pick, set in sets {

@@ -1,5 +1,20 @@
-// Why prices that cover each option's greatest rise add up to enough for any pick.
+// Why an offer keeps every list price, and why prices that cover each option's greatest rise add up
+// to enough for any pick.
 part of pricing
+
+proof fn list_prices_are_kept(offer: Offer, all: Picks, options: [PricedOption]) {
+  require offer.options == options.map(option => option.for_client()),
+    options.size == all.options.size
+  require every at, option in options { is_option_for(option, all.options[at], all.sheet.terms) }
+
+  claim keeps_list_prices(offer, all.sheet)
+
+  // No other feature has an option's name.
+  prove every option in all.options { all.sheet.features.has(option) }
+  prove every option in all.options {
+    every feature in all.sheet.features { feature.name != option.name or feature == option }
+  }
+}
 
 proof fn covered_rises_pay_for_every_pick(offer: Offer, all: Picks, quoted: [Price]) {
   require quoted.size == all.count(), offer.options.size == all.options.size
