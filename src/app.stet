@@ -19,9 +19,8 @@ pub data App {
   task: Size = 0,
   risk: Size = 0,
   feature: Size = 0,
-  // The offer, while it's open, and its selected option.
+  // The offer, while it's open.
   offer: OpenOffer? = none,
-  option: Size = 0,
   dialog: Dialog? = none,
   export_request: ExportRequest? = none,
   // What the last key did, or why it did nothing.
@@ -115,7 +114,6 @@ pub fn App.undo(edit self) {
 }
 
 pub fn App.open_offer(edit self) {
-  @option = 0
   @offer = OpenOffer.of(@book.sheet) catch e {
     @notice = match e {
       TooManyOptions(refusal) => "Not opened: {refusal.message()}."

@@ -2,7 +2,7 @@
 import extra/term_ui as ui
 import extra/tui { Style }
 import ./app { App, Document }
-import ./forms { Form, Subject }
+import ./forms { Form, Input, Subject }
 import ./sheet { Name, Sheet }
 
 const width = ui.Length.fixed(64)
@@ -29,17 +29,12 @@ type Answer = pending | accepted | canceled
 fn form_dialog(edit form: Form, sheet: Sheet) -> Answer {
   var answer = Answer.pending
   ui.dialog("form", title(form.subject), width: width, () => {
-    for edit input in form.inputs {
-      field = input.field
-      labeled(field.title, () => {
-        if ui.text_input(field.name, edit input.text, placeholder: field.expected) {
-          answer = :accepted
-        }
-      })
-
-      if form.subject is :row(:feature, _) and field is :row_name {
-        labeled("Offer when off", () => offer_box(edit form.offer_when_off))
-      }
+    if form.subject is :row(:feature, _) {
+      text_field(edit form.input(:row_name), edit answer)
+      labeled("Offer when off", () => offer_box(edit form.offer_when_off))
+      text_field(edit form.input(:list_price), edit answer)
+    } else {
+      for edit input in form.inputs { text_field(edit input, edit answer) }
     }
 
     ui.text(form.complaint, style: ui.theme().error)
@@ -73,6 +68,15 @@ fn labeled(label: Str, control: fn()) {
   ui.row(() => {
     ui.label(label, width: :fixed(15))
     control()
+  })
+}
+
+fn text_field(edit input: Input, edit answer: Answer) {
+  field = input.field
+  labeled(field.title, () => {
+    if ui.text_input(field.name, edit input.text, placeholder: field.expected) {
+      answer = :accepted
+    }
   })
 }
 

@@ -170,6 +170,8 @@ fn Form.optional<T: Owned>(self, field: Field, parse: fn(Str) -> T?) -> T? {
   if typed.is_empty() { none } else { some(parse(typed) else fail field) }
 }
 
-fn Form.text(self, field: Field) -> Text {
-  @inputs.first_where(input => input.field == field)?.text else panic("the form has that field")
+fn Form.text(self, field: Field) -> Text { @input(field).text }
+
+pub fn Form.input(self, field: Field) -> edit Input {
+  @inputs.first_where(input => input.field == field) else panic("the form has that field")
 }

@@ -5,14 +5,14 @@ import ./app { App }
 import ./numbers { money }
 import ./open_offer { OpenOffer }
 import ./picks { has_option }
-import ./view { figure, highlight, status_line }
+import ./widgets { figure, highlight, status_line }
 
 // It fills the screen, but as a dialog, so that the tables behind it keep their focus and places.
 pub fn show(edit app: App) {
   title = "Offer: {app.book.sheet.terms.project}"
   ui.dialog("offer", title, width: :fill, height: :fill, () => {
     if edit app.offer is some(open) {
-      prices(edit open, edit app.option)
+      prices(edit open)
       ui.separator()
       totals(open)
     }
@@ -26,7 +26,7 @@ pub fn show(edit app: App) {
 
 const net_heading = "Net price"
 
-fn prices(edit open: OpenOffer, edit selected: Size) {
+fn prices(edit open: OpenOffer) {
   options = open.priced.options
   nets = options.map(option => money(option.charge().net))
   has_list_prices = options.any(option => option.listed is not none)
@@ -41,13 +41,14 @@ fn prices(edit open: OpenOffer, edit selected: Size) {
     return ui.label("    There are no options.", style: ui.theme().muted)
   }
 
-  selected = ui.list("option", options.size, selected, height: :at_most(options.size), at => {
+  height = ui.Length.at_most(options.size)
+  open.selected = ui.list("option", options.size, open.selected, height: height, at => {
     box = if has_option(open.ticked, at) { "[x]" } else { "[ ]" }
     beside = options[at].listed.map(_ => money(options[at].calculated.net))
     figure("{box} {options[at].name}", columns(beside, nets[at], nets))
   })
 
-  if ui.is_pressed(:char(' ')) { open.toggle(selected) }
+  if ui.is_pressed(:char(' ')) { open.toggle(open.selected) }
 }
 
 // A calculated price goes to the left of all the options' net prices. A row with none leaves that

@@ -9,6 +9,8 @@ pub type OpenOffer {
   pub readonly priced: Frozen<Pricing>,
   pub readonly ticked: Pick,
   pub readonly confidence: Int,
+  // The option that Space would tick.
+  pub selected: Size = 0,
 }
   claim @confidence == @priced.confidence(@ticked)
 

@@ -9,9 +9,8 @@ import ./numbers { count, money, total_days }
 import ./offer_view
 import ./sheet { RowKind }
 import ./tables
+import ./widgets { figure, highlight, status_line }
 import ./workbook { Workbook }
-
-pub const highlight = Style { color: :yellow, bold: true }
 
 pub fn show(edit app: App) {
   ui.intercept_keys(_ => {
@@ -76,15 +75,6 @@ fn sheet_keys(edit app: App) {
   if ui.is_pressed(:char('q')) { ui.quit() }
 }
 
-pub fn status_line(app: App, hints: Str) {
-  if app.save_problem is some(problem) {
-    ui.text("NOT SAVED: {problem}. Quitting keeps a rescue copy.", style: ui.theme().error)
-  }
-
-  if not app.notice.is_empty() { return ui.text(app.notice, style: Style { bold: true }) }
-  ui.label(hints, style: ui.theme().muted)
-}
-
 fn key_hints() -> Text {
   own_key = if ui.has_focus("task") {
     "1-9 risks  "
@@ -122,11 +112,4 @@ fn figures(book: Workbook) {
   figure("Gross price", money(price.gross()), Style { bold: true })
   figure("Effort at {terms.confidence}%", "{total_days(price.effort)} days")
   figure("Day rate", money(terms.day_rate.units))
-}
-
-pub fn figure(title: Str, value: Str, style: Style = Style {}) {
-  ui.row(gap: 2, style: style, () => {
-    ui.label(title, width: :fill)
-    ui.label(value)
-  })
 }
