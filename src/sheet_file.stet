@@ -1,7 +1,7 @@
 // Loads and saves a sheet. Leads share these files, so a save never replaces somebody else's.
 //
-// A SheetFile only remembers what this lead opened or saved. What's on the disk now comes from the
-// functions whose names begin with `read_`.
+// A SheetFile remembers what this lead opened or saved. Apart from opening and saving, only the
+// functions whose names begin with `read_` look at the disk.
 import file_changes { Snapshot }
 import file_details
 import io
