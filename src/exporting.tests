@@ -1,7 +1,9 @@
 // What the real main exports, and where it may go.
 import file_details
 import ./export
-import ./keyboard { clear, down, enter_term, enter_terms, escape, to_list_price, to_mobile_app }
+import ./keyboard {
+  clear, down, enter_term, enter_terms, escape, to_list_price, to_mobile_app, to_risks, up,
+}
 import ./main { main_with, put_sheet, saved_confidence, saved_sheet }
 import ./pricing { Pricing }
 import ./samples { bank_and_courier, portal, portal_offer, with_list_price }
@@ -35,6 +37,15 @@ test "x exports to a file that's named after the sheet, or by --quote" {
     each(("sheet.json", "sheet.quote.txt"), ("sheet.json --quote offer", "offer"))
   Stdin.after(1s, "+x+q")
   expect main_with(arguments) == 0 and Fs.files[exported].contains("Confidence is 81%")
+}
+
+test "README.md's keys lead from an empty sheet to its quote" {
+  add_tasks = "aDesign\t4\t5\t9\raPayments\t8\t10\t16\r"
+  add_risk = "{to_risks}aLate API\t30\t50\r"
+  back_to_tasks = "\t\t"
+  Stdin.after(1s, "{add_tasks}{add_risk}{back_to_tasks}1{up}1xq")
+  expect main_with("shop.json") == 0
+  expect Fs.files["shop.quote.txt"].contains("Net price    36 840,00 zł")
 }
 
 test "o and x write the example's offer, --print-offer prints it, and the quote stays as it was" {
