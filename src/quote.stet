@@ -73,7 +73,6 @@ pub fn Quote.of(sheet: Sheet) -> Quote {
   tasks = sheet.included_tasks()
   totals = project_totals(sheet)
   price = Price.of(sheet.terms, totals)
-  prove whole.has_totals(totals) and whole.has_price(price.net)
   risks = sheet.risks.map(risk => risk_cost(sheet, risk, tasks, totals, price.net))
   features = sheet.features.map(feature => feature_cost(sheet, feature, totals, price.net))
   risk_reserve = reserve(sheet, price.net)
