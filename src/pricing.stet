@@ -37,6 +37,8 @@ pub type PricedOption {
 pub fn PricedOption.charge(self) -> Charge { @listed else @calculated }
 
 fn PricedOption.for_client(self) -> Option {
+  claim result.name == @name and result.item.charge == @charge()
+
   Option { name: @name, item: Item { tasks: @tasks, charge: @charge() } }
 }
 
